@@ -1,0 +1,32 @@
+// These tests run the real main on a simulated network, disk and clock.
+import server/scenarios { power_loss, start, write_bytes }
+import ./refusal { Refusal }
+
+with scenarios
+
+fn with_server(scenario: fn()) {
+  scenarios.run(main, settings: ["--listen", "127.0.0.1:8090"], scenario)
+}
+
+// Sends a request on the named connection, which stays open. Returns the reply, which is empty if
+// there wasn't one.
+fn send(connection: Str, request: Str) -> Text {
+  write_bytes(connection, "{request}\n", 10s).bytes().utf8_lossy().trim_end()
+}
+
+test "a confirmed commit survives a power failure" {
+  with_server(() => {
+    expect send("before", `PUT a {"body":"red fox"}`) == `OK {"version":1}`
+    power_loss()
+    start([])
+    expect send("after", `PUT b {"body":"grey wolf"}`) == `OK {"version":2}`
+  })
+}
+
+test "a line that isn't a command closes the connection, and the lines after it aren't run" {
+  with_server(() => {
+    reply = write_bytes("stranger", "HELLO\nPUT a \{}\n", 1s)
+    expect reply.bytes() == "{Refusal.unknown_command.reply()}\n"
+    expect reply.is_closed()
+  })
+}

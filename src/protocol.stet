@@ -1,0 +1,33 @@
+// Reads a line as a request. README.md describes the commands.
+import json
+import ./document { Document, Field, Id }
+import ./refusal { Refusal }
+
+pub const max_line_size = 1 << 20
+
+pub type Request = put(Document)
+
+pub fn parse(line: [u8]) -> Request fails Refusal {
+  text = line.utf8() else fail Refusal.unknown_command
+  match first_word(text) {
+    ("PUT", rest) => :put(parse_document(rest))
+    else => fail Refusal.unknown_command
+  }
+}
+
+// Returns the text before the first space, and the rest.
+fn first_word(text: Str) -> (Str, Str) {
+  (word, rest) = text.trim().cut(' ')
+  (word, (rest else "").trim())
+}
+
+fn parse_id(text: Str) -> Id {
+  if text.chars.any(c => c.is_space()) { fail Refusal.bad_id }
+  Id.of(text) else fail Refusal.bad_id
+}
+
+fn parse_document(text: Str) -> Document {
+  (id, body) = first_word(text)
+  fields = json.decode_strict<Map<Text, Text>>(body) catch _ { fail Refusal.bad_document }
+  Document { id: parse_id(id), fields: fields.map((name, value) => Field { name, text: value }) }
+}

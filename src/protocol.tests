@@ -1,0 +1,16 @@
+test "PUT keeps the fields in order, with their exact text" {
+  fields: List<Field> = [Field { name: "z", text: " a\n" }, Field { name: "a", text: "é" }]
+  expect parse(`PUT a/1 {"z": " a\n", "a": "\u00e9"}`) == :put(Document { id: "a/1", fields })
+}
+
+test "a document has to be an object of strings" {
+  body = each("", "[]", `"text"`, `{"a":1}`, `{"a":null}`, `{"a":"x"} more`, `{"a":"\ud800"}`)
+  expect parse("PUT a {body}") fails :bad_document
+}
+
+expect parse(`PUT a {"a":"x","a":"y"}`) fails :bad_document
+expect parse("PUT {"x".repeat(1_024)} \{}") is :put(_)
+expect parse("PUT {"x".repeat(1_025)} \{}") fails :bad_id
+expect parse("PUT a\tb \{}") fails :bad_id
+expect parse("") fails :unknown_command
+expect parse([0xff]) fails :unknown_command

@@ -1,0 +1,13 @@
+// Why a request was refused. The client is sent the case's name and its message.
+pub table Refusal | message: Str {
+  unknown_command | "that isn't a command"
+  line_too_long   | "a line may have 1 MiB"
+  bad_id          | "an id is 1 to 1024 bytes with no whitespace"
+  bad_document    | "a document is a JSON object whose values are strings"
+  too_large       | "that's too much for one transaction"
+  full            | "the server has no room for that now"
+  not_saved       | "nothing was saved, so try again later"
+  maybe_saved     | "the commit may or may not have been saved"
+}
+
+pub fn Refusal.reply(self) -> Text { "ERR {@name} {@message}" }
