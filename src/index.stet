@@ -1,6 +1,7 @@
 // The saved documents.
 import server/saved_state
 import server/store
+import ./batch { Batch }
 import ./document { Document, Id }
 
 pub type Index {
@@ -16,9 +17,16 @@ pub Index is saved_state.Stored {
 
 pub const database = saved_state.Database<Index>.new()
 
-// Adds or replaces a document, and returns the new version.
-pub fn Index.put(edit self, document: Document) -> Int {
-  @documents.put(document.id, document)
+pub fn Index.document_count(self) -> Size { @documents.size() }
+
+// Makes a batch's edits in order, as the next version.
+pub fn Index.apply(edit self, batch: Batch) {
+  for next in batch.edits {
+    match next {
+      :put(document) => @documents.put(document.id, document)
+      :delete(id) => @documents.remove(id)
+    }
+  }
+
   @version += 1
-  @version
 }

@@ -5,12 +5,16 @@ import ./refusal { Refusal }
 
 pub const max_line_size = 1 << 20
 
-pub type Request = put(Document)
+pub type Request = begin | put(Document) | delete(Id) | commit | abort
 
 pub fn parse(line: [u8]) -> Request fails Refusal {
   text = line.utf8() else fail Refusal.unknown_command
   match first_word(text) {
+    ("BEGIN", "") => :begin
     ("PUT", rest) => :put(parse_document(rest))
+    ("DELETE", id) => :delete(parse_id(id))
+    ("COMMIT", "") => :commit
+    ("ABORT", "") => :abort
     else => fail Refusal.unknown_command
   }
 }

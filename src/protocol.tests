@@ -14,3 +14,6 @@ expect parse("PUT {"x".repeat(1_025)} \{}") fails :bad_id
 expect parse("PUT a\tb \{}") fails :bad_id
 expect parse("") fails :unknown_command
 expect parse([0xff]) fails :unknown_command
+expect parse("DELETE") fails :bad_id
+expect parse("DELETE a b") fails :bad_id
+expect parse("COMMIT now") fails :unknown_command

@@ -4,6 +4,9 @@ pub table Refusal | message: Str {
   line_too_long   | "a line may have 1 MiB"
   bad_id          | "an id is 1 to 1024 bytes with no whitespace"
   bad_document    | "a document is a JSON object whose values are strings"
+  no_transaction  | "send BEGIN first"
+  in_transaction  | "a transaction has already begun"
+  spoiled         | "an earlier request was refused, so this transaction can't be committed"
   too_large       | "that's too much for one transaction"
   full            | "the server has no room for that now"
   not_saved       | "nothing was saved, so try again later"

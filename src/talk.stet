@@ -1,12 +1,9 @@
 // Handles one connection: it reads each line, carries it out, and sends the reply.
-import error
-import json { Json }
 import net
 import server/listener
-import server/rules
-import ./index { database }
-import ./protocol { Request }
+import ./protocol
 import ./refusal { Refusal }
+import ./session { Session }
 
 pub const options: listener.Options = listener.Options {
   idle_timeout: 30m,
@@ -16,41 +13,18 @@ pub const options: listener.Options = listener.Options {
   memory_per_connection: protocol.max_line_size,
 }
 
-data Committed is Json { version: Int }
-
 pub fn handle_connection(edit connection: listener.Connection) {
+  var session = Session()
   loop {
     connection.mark_idle()  // A shutdown doesn't wait for a connection that is between requests.
     line = connection.read_line(protocol.max_line_size)
-    reply = respond(protocol.parse(line)) catch refusal {
+    reply = session.respond(line) catch refusal {
       // The client may be speaking another protocol, so its later lines mustn't run as commands.
       if refusal is :unknown_command { return connection.send("{refusal.reply()}\n") }
       refusal.reply()
     }
 
     connection.send("{reply}\n")
-  }
-}
-
-fn respond(request: Request) -> Text fails Refusal {
-  match request {
-    :put(document) => {
-      version = database.change(rules.no_caller(), (index, _) => index.put(document)) catch e {
-        Log.line("can't save a commit: {e}")
-        fail refusal_for(e)
-      }
-
-      "OK {json.encode(Committed { version })}"
-    }
-  }
-}
-
-fn refusal_for(failure: error.Error) -> Refusal {
-  if not failure.had_no_effect() { return :maybe_saved }
-  match failure.status {
-    413 => :too_large
-    507 => :full
-    else => :not_saved
   }
 }
 
