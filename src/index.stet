@@ -19,6 +19,8 @@ pub const database = saved_state.Database<Index>.new()
 
 pub fn Index.document_count(self) -> Size { @documents.size() }
 
+pub fn Index.find(self, id: Id) -> Document? { @documents.get(id) }
+
 // Makes a batch's edits in order, as the next version.
 pub fn Index.apply(edit self, batch: Batch) {
   for next in batch.edits {

@@ -86,6 +86,53 @@ test "commits that arrive together are saved one after another" {
   })
 }
 
+// This runs many times, each with a different fault inside `simulate`: a crash, a power loss, a
+// full disk or a failed sync, at each write and sync in turn.
+test "whatever fails, a commit is saved whole or not at all, and its reply is truthful" {
+  with_server(() => {
+    _ = commit("writer", [fox])
+    reply = simulate(() => commit("writer", ["DELETE fox", wolf]))
+
+    opened = send("reader", "OPEN")
+    if opened == `OK {"version":2,"documents":1}` {
+      expect [opened, "", Refusal.maybe_saved.reply()].has(reply)
+      expect send("reader", "GET wolf") == `OK {"body":"grey wolf"}`
+    } else {
+      expect opened == `OK {"version":1,"documents":1}` and not reply.starts_with("OK")
+      expect send("reader", "GET fox") == `OK {"body":"red fox"}`
+    }
+  })
+}
+
+// ## Views
+
+test "a view keeps its documents until it's opened again" {
+  with_server(() => {
+    _ = commit("writer", [fox])
+    expect send("reader", "OPEN") == `OK {"version":1,"documents":1}`
+    _ = commit(each("writer", "reader"), [`PUT fox {"body":"arctic fox"}`, wolf])
+    expect send("reader", "GET fox") == `OK {"body":"red fox"}`
+    expect send("reader", "GET wolf") == Refusal.not_found.reply()
+
+    expect send("reader", "OPEN") == `OK {"version":2,"documents":2}`
+    expect send("reader", "GET fox") == `OK {"body":"arctic fox"}`
+  })
+}
+
+test "a view doesn't see a transaction that isn't committed" {
+  with_server(() => {
+    expect send("writer", "BEGIN\n{fox}") == "OK\nOK"
+    expect send(each("writer", "reader"), "OPEN") == `OK {"version":0,"documents":0}`
+  })
+}
+
+test "a read needs a view" {
+  with_server(() => {
+    expect send("reader", "OPEN\nCLOSE").ends_with("\nOK")
+    expect send("reader", each("GET fox", "CLOSE")) == Refusal.no_view.reply()
+  })
+}
+
 // ## Connections
 
 test "a line that isn't a command closes the connection, and the lines after it aren't run" {

@@ -5,7 +5,7 @@ import ./refusal { Refusal }
 
 pub const max_line_size = 1 << 20
 
-pub type Request = begin | put(Document) | delete(Id) | commit | abort
+pub type Request = begin | put(Document) | delete(Id) | commit | abort | open | get(Id) | close
 
 pub fn parse(line: [u8]) -> Request fails Refusal {
   text = line.utf8() else fail Refusal.unknown_command
@@ -15,6 +15,9 @@ pub fn parse(line: [u8]) -> Request fails Refusal {
     ("DELETE", id) => :delete(parse_id(id))
     ("COMMIT", "") => :commit
     ("ABORT", "") => :abort
+    ("OPEN", "") => :open
+    ("GET", id) => :get(parse_id(id))
+    ("CLOSE", "") => :close
     else => fail Refusal.unknown_command
   }
 }

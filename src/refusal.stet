@@ -7,6 +7,8 @@ pub table Refusal | message: Str {
   no_transaction  | "send BEGIN first"
   in_transaction  | "a transaction has already begun"
   spoiled         | "an earlier request was refused, so this transaction can't be committed"
+  no_view         | "send OPEN first"
+  not_found       | "the view has no document with that id"
   too_large       | "that's too much for one transaction"
   full            | "the server has no room for that now"
   not_saved       | "nothing was saved, so try again later"

@@ -4,15 +4,17 @@ import json { Json }
 import server/config
 import server/rules
 import ./batch { Batch, Edit }
-import ./index { database }
+import ./document { Id }
+import ./index { database, Index }
 import ./protocol { Request }
 import ./refusal { Refusal }
+import ./view { View }
 
 // A transaction is spoiled once a request has been refused during it. A client may send a whole
 // transaction without reading the replies, and its COMMIT mustn't save just the part that was good.
 type Transaction = not_begun | open(Batch) | spoiled
 
-pub type Session { transaction: Transaction = :not_begun }
+pub type Session { transaction: Transaction = :not_begun, view: View? = none }
 
 pub fn Session.new() -> Session { Session {} }
 
@@ -34,14 +36,21 @@ fn Session.run(edit self, take request: Request) -> Text fails Refusal {
     :delete(id) => @stage(:delete(id))
     :commit => @commit()
     :abort => @abort()
+    :open => @open()
+    :get(id) => @get(id)
+    :close => @close()
   }
+}
+
+data Summary is Json { version: Int, documents: Size }
+
+fn summary_of(index: Index) -> Summary {
+  Summary { version: index.version, documents: index.document_count() }
 }
 
 fn ok<T: Json>(body: T) -> Text { "OK {json.encode(body)}" }
 
 // ## Writing
-
-data Committed is Json { version: Int, documents: Size }
 
 fn Session.begin(edit self) -> Text {
   if @transaction is not :not_begun { fail Refusal.in_transaction }
@@ -75,10 +84,10 @@ fn Session.abort(edit self) -> Text {
 }
 
 // Returns once the whole batch is on disk.
-fn save(batch: Batch) -> Committed fails Refusal {
+fn save(batch: Batch) -> Summary fails Refusal {
   database.change(rules.no_caller(), (index, _) => {
     index.apply(batch)
-    Committed { version: index.version, documents: index.document_count() }
+    summary_of(index)
   }) catch failure {
     Log.line("can't save a commit: {failure}")
     fail refusal_for(failure)
@@ -92,4 +101,25 @@ fn refusal_for(failure: error.Error) -> Refusal {
     507 => :full
     else => :not_saved
   }
+}
+
+// ## Reading
+
+// Replaces any view that's already open. The store's snapshots share whatever hasn't changed, so
+// this takes the same time however large the index is.
+fn Session.open(edit self) -> Text {
+  snapshot = database.state()
+  @view = View(snapshot)
+  ok(summary_of(snapshot))
+}
+
+fn Session.get(self, id: Id) -> Text {
+  view = @view else fail Refusal.no_view
+  document = view.get(id) else fail Refusal.not_found
+  ok(Map.of(document.fields, field => (field.name, field.text)))
+}
+
+fn Session.close(edit self) -> Text {
+  if @view.take() is none { fail Refusal.no_view }
+  "OK"
 }
