@@ -1,0 +1,92 @@
+// Splits text into words. Documents, queries and highlights all use these rules, so a change here
+// means that the saved documents have to be put again.
+import codec
+import sha256
+import unicode
+
+// A longer key is replaced by its hash, so that a word of any length fits in the index.
+const max_key_size = 128
+
+// The characters from `start` up to, but not including, `end`.
+pub data Span { start: Size, end: Size }
+
+// A word of a text. Two words match if they have the same key.
+pub data Word { span: Span, key: Text }
+
+// A `sign` belongs to a script that has no spaces between its words. Each one counts as a word,
+// so that several in a row are found as a phrase.
+type Kind = letter | sign | mark | separator
+
+fn kind_of(c: Char) -> Kind {
+  if c is 'a'..='z' | 'A'..='Z' | '0'..='9' { return :letter }
+  if Int(c) < 128 { return :separator }
+
+  // Japanese's long-vowel and voicing signs, which Unicode doesn't assign to any one script.
+  if c is '\u{30fc}' | '\u{ff70}' { return :sign }
+  if c is '\u{ff9e}' | '\u{ff9f}' { return :mark }
+
+  match unicode.category(c) {
+    :uppercase_letter | :lowercase_letter | :titlecase_letter | :decimal_number => :letter
+    :modifier_letter | :other_letter | :letter_number => {
+      if has_no_spaces(unicode.script(c)) { :sign } else { :letter }
+    }
+    :nonspacing_mark | :spacing_mark | :enclosing_mark => :mark
+    else => :separator
+  }
+}
+
+fn has_no_spaces(script: unicode.Script) -> Bool {
+  script is :han | :hiragana | :katakana | :thai | :lao | :khmer | :myanmar
+}
+
+fn begins_word(kind: Kind) -> Bool { kind is :letter | :sign }
+
+table continues_word(first: Kind, next: Kind) -> Bool {
+  _       | :mark   => true
+  :letter | :letter => true
+  _       | _       => false
+}
+
+// Returns the words of a text, in order.
+pub fn split(chars: [Char]) -> List<Word> {
+  var found = List<Word>(), start = 0
+  while start < chars.size {
+    if not begins_word(kind_of(chars[start])) {
+      start += 1
+      continue
+    }
+
+    end = end_of_word(chars, start)
+    found.push(Word { span: Span { start, end }, key: key_of(chars[start..end]) })
+    start = end
+  }
+
+  found
+}
+
+fn end_of_word(chars: [Char], start: Size) -> Size {
+  first = kind_of(chars[start])
+  var end = start + 1
+  while end < chars.size and continues_word(first, kind_of(chars[end])) { end += 1 }
+  end
+}
+
+pub fn keys_of(text: Str) -> List<Text> { split(text.char_list()).map(word => word.key) }
+
+// A key ignores case, and how a character was encoded. It keeps accents.
+fn key_of(chars: [Char]) -> Text {
+  word = text_of(chars)
+  key = if word.is_ascii() {
+    word.lower_ascii()
+  } else {
+    unicode.nfkc(unicode.fold_full(unicode.nfkc(word)))
+  }
+
+  if key.size <= max_key_size { key } else { "#{codec.hex(sha256.sha256(key))}" }
+}
+
+pub fn text_of(chars: [Char]) -> Text {
+  var text = ""
+  for c in chars { text.push_char(c) }
+  text
+}
