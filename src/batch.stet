@@ -1,26 +1,35 @@
 // The edits of one transaction, which wait here until it's committed.
-import ./document { Document, Id }
+import ./document { Analysis, Id }
 import ./refusal { Refusal }
 
 const max_edits = 10_000
 const max_bytes = 16 << 20
+pub const max_words = 250_000
 
-pub type Edit = put(Document) | delete(Id)
+pub type Edit = put(Analysis) | delete(Id)
 
-fn Edit.bytes(self) -> Int {
+pub fn Edit.id(self) -> Id {
   match self {
-    :put(document) => document.bytes()
-    :delete(id) => id.size
+    :put(analysis) => analysis.document.id
+    :delete(id) => id
   }
 }
 
-pub type Batch { pub readonly edits: List<Edit> = [], bytes: Int = 0 }
+pub type Batch { pub readonly edits: List<Edit> = [], bytes: Int = 0, words: Int = 0 }
 
 pub fn Batch.new() -> Batch { Batch {} }
 
 pub fn Batch.add(edit self, take next: Edit) {
-  bytes = @bytes + next.bytes()
-  if @edits.size >= max_edits or bytes > max_bytes { fail Refusal.too_large }
-  @bytes = bytes
+  (bytes, words): (Int, Int) = match next {
+    :put(analysis) => (analysis.document.bytes(), analysis.length)
+    :delete(id) => (id.size, 0)
+  }
+
+  if @edits.size >= max_edits or @bytes + bytes > max_bytes or @words + words > max_words {
+    fail Refusal.too_large
+  }
+
+  @bytes += bytes
+  @words += words
   @edits.push(next)
 }

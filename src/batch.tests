@@ -1,4 +1,4 @@
-import ./document { Field }
+import ./helpers { put }
 
 test "a batch holds 10,000 edits" {
   var batch = Batch()
@@ -8,7 +8,12 @@ test "a batch holds 10,000 edits" {
 
 test "a batch holds 16 MiB" {
   var batch = Batch()
-  field = Field { name: "b", text: " ".repeat((1 << 20) - 2) }
-  for _ in 0..16 { batch.add(:put(Document { id: "a", fields: [field] })) }
+  for _ in 0..16 { batch.add(put("a", [" ".repeat((1 << 20) - 3)])) }
   expect batch.add(:delete("a")) fails :too_large
+}
+
+test "a batch holds 250,000 words" {
+  var batch = Batch()
+  batch.add(put("a", ["a ".repeat(250_000)]))
+  expect batch.add(put("b", ["b"])) fails :too_large
 }

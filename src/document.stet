@@ -1,4 +1,6 @@
-// A document, as a client sends it.
+// A document, as a client sends it and as the index needs it.
+import ./places { Place }
+import ./words
 
 const max_id_size = 1_024
 
@@ -9,4 +11,16 @@ pub data Document { id: Id, fields: List<Field> }
 
 pub fn Document.bytes(self) -> Int {
   @id.size + @fields.sum(field => field.name.size + field.text.size)
+}
+
+// A document with its number of words, and the places of each one.
+pub data Analysis { document: Document, length: Size, places_by_key: Map<Text, List<Place>> }
+
+pub fn Document.analyze(self) -> Analysis {
+  keys = @fields.map(field => words.keys_of(field.text))
+  Analysis {
+    document: self,
+    length: keys.sum(field => field.size),
+    places_by_key: places.by_key(keys),
+  }
 }

@@ -11,6 +11,7 @@ pub table Refusal | message: Str {
   not_found       | "the view has no document with that id"
   too_large       | "that's too much for one transaction"
   full            | "the server has no room for that now"
+  interrupted     | "the server gave up on that request, so try again later"
   not_saved       | "nothing was saved, so try again later"
   maybe_saved     | "the commit may or may not have been saved"
 }

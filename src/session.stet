@@ -1,10 +1,11 @@
 // What one connection has open, and the commands that use it.
+import cores
 import error
 import json { Json }
 import server/config
 import server/rules
 import ./batch { Batch, Edit }
-import ./document { Id }
+import ./document { Document, Id }
 import ./index { database, Index }
 import ./protocol { Request }
 import ./refusal { Refusal }
@@ -29,10 +30,7 @@ pub fn Session.respond(edit self, line: [u8]) -> Text fails Refusal {
 fn Session.run(edit self, take request: Request) -> Text fails Refusal {
   match take request {
     :begin => @begin()
-    :put(document) => {
-      if not config.has_memory_for_growth() { fail Refusal.full }
-      @stage(:put(document))
-    }
+    :put(document) => @put(document)
     :delete(id) => @stage(:delete(id))
     :commit => @commit()
     :abort => @abort()
@@ -56,6 +54,12 @@ fn Session.begin(edit self) -> Text {
   if @transaction is not :not_begun { fail Refusal.in_transaction }
   @transaction = :open(Batch())
   "OK"
+}
+
+// Splitting a document into words happens here, on a helper thread, to keep the commit short.
+fn Session.put(edit self, document: Document) -> Text {
+  if not config.has_memory_for_growth() { fail Refusal.full }
+  @stage(:put(cores.compute(() => document.analyze()) else fail Refusal.interrupted))
 }
 
 fn Session.stage(edit self, take next: Edit) -> Text {
@@ -88,7 +92,7 @@ fn save(batch: Batch) -> Summary fails Refusal {
   database.change(rules.no_caller(), (index, _) => {
     index.apply(batch)
     summary_of(index)
-  }) catch failure {
+  }) catch error.Error(failure) {
     Log.line("can't save a commit: {failure}")
     fail refusal_for(failure)
   }

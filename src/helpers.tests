@@ -1,0 +1,25 @@
+// Builds documents and indexes for the other tests.
+import ./batch { Batch, Edit }
+import ./document { Document, Field, Id }
+import ./index { Index }
+
+// The fields are named f0, f1 and so on.
+pub fn fields_of(texts: [Str]) -> List<Field> {
+  List.filled_by(texts.size, i => Field { name: "f{i}", text: texts[i] })
+}
+
+pub fn put(id: Id, texts: [Str]) -> Edit {
+  :put(Document { id, fields: fields_of(texts) }.analyze())
+}
+
+pub fn apply(edit index: Index, edits: [Edit]) {
+  var batch = Batch()
+  for next in edits { batch.add(next) }
+  index.apply(batch)
+}
+
+pub fn index_of(edits: [Edit]) -> Index {
+  var index = Index()
+  apply(edit index, edits)
+  index
+}

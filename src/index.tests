@@ -1,0 +1,32 @@
+import ./helpers { apply, index_of, put }
+
+test "each word is indexed with its field and position" {
+  index = index_of([put("a", ["Red fox", "the fox, the FOX"])])
+  posting = index.postings.get(("fox", 0)) else panic("it has the word")
+  expect posting.length == 6
+  expect posting.places.map(place => (place.field, place.position)) == [(0, 1), (1, 1), (1, 3)]
+}
+
+test "a word's frequency counts documents, and not longer words that begin with it" {
+  index = index_of([put("a", ["fox fox", "fox"]), put("b", ["fox"]), put("c", ["foxglove"])])
+  expect index.frequency("fox") == 2 and index.frequency("fo") == 0
+}
+
+test "replacing or deleting a document leaves none of its words behind" {
+  var index = index_of([put("a", ["red fox"]), put("a", ["grey wolf cub"])])
+  expect index.postings.all().keys() == [("cub", 1), ("grey", 1), ("wolf", 1)]
+  expect index.total_length == 3
+
+  apply(edit index, [:delete("a")])
+  expect index.postings.size() == 0 and index.total_length == 0 and index.find("a") is none
+}
+
+test "a commit may remove 250,000 words" {
+  var index = index_of([put("long", ["a ".repeat(250_000)])])
+  apply(edit index, [put("short", ["a"])])
+  var draft = copy index
+  expect apply(edit draft, [:delete("long"), :delete("short")]) fails :too_large
+
+  apply(edit index, [:delete("long")])
+  expect index.document_count() == 1
+}
