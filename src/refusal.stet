@@ -4,6 +4,9 @@ pub table Refusal | message: Str {
   line_too_long   | "a line may have 1 MiB"
   bad_id          | "an id is 1 to 1024 bytes with no whitespace"
   bad_document    | "a document is a JSON object whose values are strings"
+  empty_query     | "a query needs a word that isn't excluded"
+  unclosed_quote  | "a phrase needs a closing quote"
+  query_too_long  | "a query may have 64 words and 4096 bytes"
   no_transaction  | "send BEGIN first"
   in_transaction  | "a transaction has already begun"
   spoiled         | "an earlier request was refused, so this transaction can't be committed"
