@@ -4,6 +4,7 @@ import server/store
 import ./batch { Batch }
 import ./document { Analysis, Document, Id }
 import ./places { Place }
+import ./query { Phrase }
 import ./refusal { Refusal }
 
 // Documents are numbered in the order that they're put. One that's replaced gets a new number.
@@ -15,7 +16,10 @@ data Entry { document: Document, length: Size, keys: List<Text> }
 
 // One word's places in one document. It repeats the document's length in words, so that ranking
 // needs no other table.
-pub data Posting { length: Size, places: List<Place> }
+data Posting { length: Size, places: List<Place> }
+
+// A document that has a phrase: its length in words, and how many times the phrase is there.
+pub data Found { number: Number, length: Size, count: Size }
 
 pub type Index {
   pub readonly version: Int = 0,        // how many commits there have been
@@ -54,6 +58,30 @@ pub fn Index.document(self, number: Number) -> Document {
 
 // Returns how many documents have a word.
 pub fn Index.frequency(self, key: Str) -> Int { @postings.count_under(key) }
+
+// Returns the documents that have a phrase. It only visits those that have its rarest word.
+pub fn Index.search(self, phrase: Phrase) -> List<Found> {
+  rarest = phrase.min_by(key => @frequency(key)) else panic("a phrase has a word")
+  var found = List<Found>()
+  for row in @postings.all().under(rarest) {
+    number = row.key().1
+    posting = row.value()
+    count = if phrase.size == 1 { posting.places.size } else { @count_in(number, phrase) }
+    if count > 0 { found.push(Found { number, length: posting.length, count }) }
+  }
+
+  found
+}
+
+fn Index.count_in(self, number: Number, phrase: Phrase) -> Size {
+  var words = List<List<Place>>()
+  for key in phrase {
+    posting = @postings.get((key, number)) else return 0
+    words.push(posting.places)
+  }
+
+  places.phrase_starts(words).size
+}
 
 // ## Writing
 

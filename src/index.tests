@@ -30,3 +30,16 @@ test "a commit may remove 250,000 words" {
   apply(edit index, [:delete("long")])
   expect index.document_count() == 1
 }
+
+test "a phrase is found where its words follow one another in one field" {
+  index = index_of([
+    put("twice", ["Red fox, red fox"]),
+    put("split", ["red", "fox"]),
+    put("reversed", ["fox red"]),
+    put("partial", ["red"]),
+    put("once", ["wolf", "a red-fox"]),
+  ])
+  expect index.search(["red", "fox"])
+    == [Found { number: 0, length: 4, count: 2 }, Found { number: 4, length: 4, count: 1 }]
+  expect index.search(["red", "panda"]).is_empty()
+}
