@@ -1,0 +1,45 @@
+import ./helpers { index_of, put }
+
+fn ids(index: Index, text: Str) -> Text {
+  rank(index, query.parse(text)).hits.map(hit => "{index.document(hit.number).id}").join(" ")
+}
+
+fn animals() -> Index {
+  index_of([
+    put("red", ["red fox"]),
+    put("grey", ["grey fox"]),
+    put("wolf", ["grey wolf"]),
+    put("snow", ["snow fox"]),
+  ])
+}
+
+test "an optional word is enough by itself, but only adds to the score beside a required one" {
+  expect ids(animals(), "red wolf") == "red wolf"
+  expect ids(animals(), "+fox grey") == "grey red snow"
+  expect ids(animals(), "+fox +grey") == "grey"
+  expect ids(animals(), "fox +panda") == ""
+}
+
+test "an exclusion removes a document, however well it matches" {
+  expect ids(animals(), "+fox grey -grey") == "red snow"
+  expect ids(animals(), `grey -"grey fox"`) == "wolf"
+  expect ids(animals(), "+fox -fox") == ""
+}
+
+test "a rare word counts for more than a common one" {
+  expect ids(animals(), "fox wolf") == "wolf red grey snow"
+}
+
+test "more occurrences and fewer other words both rank higher" {
+  index = index_of([put("long", ["fox a b c"]), put("once", ["fox a"]), put("twice", ["fox fox"])])
+  expect ids(index, "fox") == "twice once long"
+}
+
+test "ties go to the document that was put first, whatever the query's order" {
+  index = index_of([put("c", ["x"]), put("b", ["y"]), put("a", ["z"]), put("c", ["x"])])
+  expect ids(index, each("x y z", "z y x")) == "b a c"
+}
+
+test "an index with no words has no hits" {
+  expect ids(Index(), "fox") == "" and ids(index_of([put("blank", [""])]), "fox") == ""
+}
