@@ -1,7 +1,9 @@
 // These tests run the real main on a simulated network, disk and clock.
+import json
 import tasks
 import server/scenarios { close, power_loss, set_disk_fault, start, write_bytes, write_bytes_until }
 import ./refusal { Refusal }
+import ./view { Page }
 
 with scenarios
 
@@ -16,7 +18,7 @@ fn send(connection: Str, request: Str) -> Text {
 }
 
 // Sends a whole transaction at once, and returns the reply to its COMMIT.
-fn commit(connection: Str, edits: [Str]) -> Text {
+fn commit(connection: Str, edits: List<Text>) -> Text {
   request = "BEGIN\n{edits.map(line => "{line}\n").join("")}COMMIT\n"
   reply = write_bytes_until(connection, request, 30s, arrived => {
     arrived.bytes().count(byte => byte == '\n') == edits.size + 2
@@ -24,6 +26,18 @@ fn commit(connection: Str, edits: [Str]) -> Text {
 
   reply.bytes().utf8_lossy().lines().get(edits.size + 1) else ""
 }
+
+fn page(connection: Str, offset: Int, size: Int) -> Page {
+  json.decode<Page>(send(connection, "PAGE {offset} {size}").trim_prefix("OK "))
+}
+
+// Returns the ids on the first page of a search, in the connection's view.
+fn search(connection: Str, query: Str) -> List<Text> {
+  expect send(connection, "SEARCH {query}").starts_with("OK ")
+  page(connection, 0, 100).hits.map(hit => hit.id)
+}
+
+fn put(id: Str, body: Str) -> Text { "PUT {id} \{\"body\":{json.quote(body)}}" }
 
 const fox = `PUT fox {"body":"red fox"}`
 const wolf = `PUT wolf {"body":"grey wolf"}`
@@ -97,8 +111,10 @@ test "whatever fails, a commit is saved whole or not at all, and its reply is tr
     if opened == `OK {"version":2,"documents":1}` {
       expect [opened, "", Refusal.maybe_saved.reply()].has(reply)
       expect send("reader", "GET wolf") == `OK {"body":"grey wolf"}`
+      expect search("reader", "fox wolf") == ["wolf"]
     } else {
       expect opened == `OK {"version":1,"documents":1}` and not reply.starts_with("OK")
+      expect search("reader", "fox wolf") == ["fox"]
       expect send("reader", "GET fox") == `OK {"body":"red fox"}`
     }
   })
@@ -129,7 +145,60 @@ test "a view doesn't see a transaction that isn't committed" {
 test "a read needs a view" {
   with_server(() => {
     expect send("reader", "OPEN\nCLOSE").ends_with("\nOK")
-    expect send("reader", each("GET fox", "CLOSE")) == Refusal.no_view.reply()
+    expect send("reader", each("SEARCH fox", "GET fox", "CLOSE")) == Refusal.no_view.reply()
+  })
+}
+
+// ## Searches
+
+test "pages hold still while other clients add, replace and delete" {
+  with_server(() => {
+    _ = commit("writer", List.filled_by(5, i => put("d{i}", "fox {"den ".repeat(i)}")))
+    _ = send("reader", "OPEN")
+    expect search("reader", "fox") == ["d0", "d1", "d2", "d3", "d4"]
+    before = page("reader", 0, 5).hits
+
+    (during, _, _) = simulate(
+      only: [],
+      () => tasks.all(
+        () => [0, 2, 4].flat_map(offset => page("reader", offset, 2).hits),
+        () => commit("one", ["DELETE d0", put("d4", "fox fox fox")]),
+        () => commit("two", ["DELETE d3", put("new", "fox fox")]),
+      ),
+    )
+    expect during == before
+
+    _ = search("reader", "fox")
+    expect page("reader", 0, 5).hits == before
+    _ = send("reader", "OPEN")
+    expect search("reader", "fox") == ["d4", "new", "d1", "d2"]
+  })
+}
+
+test "a word is as rare as it was when the view opened" {
+  with_server(() => {
+    _ = commit("writer", [put("a", "fox"), put("b", "fox"), put("c", "wolf")])
+    _ = send("early", "OPEN")
+    _ = commit("writer", [put("d", "wolf"), put("e", "wolf")])
+    _ = send("late", "OPEN")
+    expect search("early", "fox wolf") == ["c", "a", "b"]
+    expect search("late", "fox wolf") == ["a", "b", "c", "d", "e"]
+  })
+}
+
+test "a page past the end is empty" {
+  with_server(() => {
+    _ = commit("a", [fox])
+    expect send("a", "OPEN\nSEARCH fox").ends_with(`OK {"total":1}`)
+    expect send("a", "PAGE {each(1, 1 << 48)} 10") == `OK {"total":1,"hits":[]}`
+  })
+}
+
+test "a search ends with its view, or when another is refused" {
+  with_server(() => {
+    _ = send("a", "OPEN\nSEARCH fox")
+    _ = send("a", each("OPEN", "CLOSE", "SEARCH -fox"))
+    expect send("a", "PAGE 0 10") == Refusal.no_search.reply()
   })
 }
 

@@ -1,11 +1,22 @@
 // Reads a line as a request. README.md describes the commands.
 import json
 import ./document { Document, Field, Id }
+import ./ranking { PageSize }
 import ./refusal { Refusal }
 
 pub const max_line_size = 1 << 20
 
-pub type Request = begin | put(Document) | delete(Id) | commit | abort | open | get(Id) | close
+pub type Request =
+  | begin
+  | put(Document)
+  | delete(Id)
+  | commit
+  | abort
+  | open
+  | search(query: Text)
+  | page(offset: Size, size: PageSize)
+  | get(Id)
+  | close
 
 pub fn parse(line: [u8]) -> Request fails Refusal {
   text = line.utf8() else fail Refusal.unknown_command
@@ -16,6 +27,8 @@ pub fn parse(line: [u8]) -> Request fails Refusal {
     ("COMMIT", "") => :commit
     ("ABORT", "") => :abort
     ("OPEN", "") => :open
+    ("SEARCH", query) => :search(query)
+    ("PAGE", rest) => parse_page(rest) else fail Refusal.bad_page
     ("GET", id) => :get(parse_id(id))
     ("CLOSE", "") => :close
     else => fail Refusal.unknown_command
@@ -37,4 +50,9 @@ fn parse_document(text: Str) -> Document {
   (id, body) = first_word(text)
   fields = json.decode_strict<Map<Text, Text>>(body) catch _ { fail Refusal.bad_document }
   Document { id: parse_id(id), fields: fields.map((name, value) => Field { name, text: value }) }
+}
+
+fn parse_page(text: Str) -> Request? {
+  (offset, size) = first_word(text)
+  :page(try Size.of(try offset.parse_digits(10)), try PageSize.of(try size.parse_digits(10)))
 }

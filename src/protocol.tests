@@ -17,3 +17,9 @@ expect parse([0xff]) fails :unknown_command
 expect parse("DELETE") fails :bad_id
 expect parse("DELETE a b") fails :bad_id
 expect parse("COMMIT now") fails :unknown_command
+expect parse("PAGE 0 100") == :page(0, 100)
+
+test "a page needs an offset and a size that are in range" {
+  rest = each("", "1", "0 0", "0 101", "-1 5", "1 2 3", "99999999999999999999 1")
+  expect parse("PAGE {rest}") fails :bad_page
+}

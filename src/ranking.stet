@@ -1,4 +1,4 @@
-// Decides which documents match a query, and puts them in order.
+// Decides which documents match a query, puts them in order, and cuts them into pages.
 import ./index { Index, Number }
 import ./query { Phrase, Query }
 import ./scoring
@@ -7,6 +7,15 @@ pub data Hit { number: Number, score: F64 }
 
 // The matching documents, best first.
 pub type Ranking { pub readonly hits: List<Hit> }
+
+pub type PageSize = Int where 1 <= it <= 100
+
+// Returns the hits that come after the first `offset`, and the next page's offset if any are left.
+pub fn Ranking.page(self, offset: Size, size: PageSize) -> ([Hit], Size?) {
+  start = min(offset, @hits.size)
+  end = min(start + size, @hits.size)
+  (@hits[start..end], if end < @hits.size { end } else { none })
+}
 
 // A document's score so far, and how many of the required terms it has.
 data Tally { score: F64 = 0.0, required: Size = 0 }

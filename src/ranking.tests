@@ -43,3 +43,17 @@ test "ties go to the document that was put first, whatever the query's order" {
 test "an index with no words has no hits" {
   expect ids(Index(), "fox") == "" and ids(index_of([put("blank", [""])]), "fox") == ""
 }
+
+test "following the offsets gives each hit once, with no empty page at the end" {
+  ranking = rank(animals(), query.parse("fox wolf"))
+  size: PageSize = each(1, 2, 3, 4, 5)
+  var seen = List<Hit>(), offset: Size = 0
+  loop {
+    (hits, next) = ranking.page(offset, size)
+    expect 1 <= hits.size <= size
+    seen.extend(hits)
+    offset = next else break
+  }
+
+  expect seen == ranking.hits
+}

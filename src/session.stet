@@ -2,20 +2,29 @@
 import cores
 import error
 import json { Json }
+import tasks
 import server/config
 import server/rules
 import ./batch { Batch, Edit }
 import ./document { Document, Id }
 import ./index { database, Index }
 import ./protocol { Request }
+import ./query
+import ./ranking { PageSize }
 import ./refusal { Refusal }
-import ./view { View }
+import ./view { Search, View }
+
+const max_work_time = 30s
 
 // A transaction is spoiled once a request has been refused during it. A client may send a whole
 // transaction without reading the replies, and its COMMIT mustn't save just the part that was good.
 type Transaction = not_begun | open(Batch) | spoiled
 
-pub type Session { transaction: Transaction = :not_begun, view: View? = none }
+pub type Session {
+  transaction: Transaction = :not_begun,
+  view: View? = none,
+  search: Search? = none,
+}
 
 pub fn Session.new() -> Session { Session {} }
 
@@ -35,6 +44,8 @@ fn Session.run(edit self, take request: Request) -> Text fails Refusal {
     :commit => @commit()
     :abort => @abort()
     :open => @open()
+    :search(text) => @start_search(text)
+    :page(offset, size) => @page(offset, size)
     :get(id) => @get(id)
     :close => @close()
   }
@@ -48,6 +59,11 @@ fn summary_of(index: Index) -> Summary {
 
 fn ok<T: Json>(body: T) -> Text { "OK {json.encode(body)}" }
 
+// Runs work that may be long, while other clients are served.
+fn compute<T: Copy + Owned>(work: pure fn() -> T uses nothing) -> T fails Refusal {
+  tasks.limit_waits(max_work_time, () => cores.compute(work)) else fail Refusal.interrupted
+}
+
 // ## Writing
 
 fn Session.begin(edit self) -> Text {
@@ -56,10 +72,10 @@ fn Session.begin(edit self) -> Text {
   "OK"
 }
 
-// Splitting a document into words happens here, on a helper thread, to keep the commit short.
+// Splitting a document into words happens here, to keep the commit short.
 fn Session.put(edit self, document: Document) -> Text {
   if not config.has_memory_for_growth() { fail Refusal.full }
-  @stage(:put(cores.compute(() => document.analyze()) else fail Refusal.interrupted))
+  @stage(:put(compute(() => document.analyze())))
 }
 
 fn Session.stage(edit self, take next: Edit) -> Text {
@@ -109,12 +125,32 @@ fn refusal_for(failure: error.Error) -> Refusal {
 
 // ## Reading
 
+data Searched is Json { total: Size }
+
 // Replaces any view that's already open. The store's snapshots share whatever hasn't changed, so
 // this takes the same time however large the index is.
 fn Session.open(edit self) -> Text {
   snapshot = database.state()
   @view = View(snapshot)
+  @search = none
   ok(summary_of(snapshot))
+}
+
+fn Session.start_search(edit self, text: Str) -> Text {
+  // If this is refused, a PAGE that was sent right behind it mustn't show the last search's hits.
+  @search = none
+
+  view = @view else fail Refusal.no_view
+  parsed = query.parse(text)
+  search = compute(() => view.search(parsed))
+  total = search.total()
+  @search = search
+  ok(Searched { total })
+}
+
+fn Session.page(self, offset: Size, size: PageSize) -> Text {
+  search = @search else fail Refusal.no_search
+  compute(() => ok(search.page(offset, size)))
 }
 
 fn Session.get(self, id: Id) -> Text {
@@ -125,5 +161,6 @@ fn Session.get(self, id: Id) -> Text {
 
 fn Session.close(edit self) -> Text {
   if @view.take() is none { fail Refusal.no_view }
+  @search = none
   "OK"
 }
