@@ -186,6 +186,19 @@ test "a word is as rare as it was when the view opened" {
   })
 }
 
+test "a hit has its view's excerpt, with offsets in the original characters" {
+  with_server(() => {
+    _ = commit("writer", [`PUT a {"title":"Red","body":"Fox 🦊, RED fox"}`])
+    _ = send("reader", `OPEN`)
+    _ = commit("writer", [put("a", "red fox")])
+    expect send("reader", `SEARCH "red fox"`) == `OK {"total":1}`
+
+    excerpt = `{"field":"body","start":0,"end":14,"text":"Fox 🦊, RED fox",`
+      + `"highlights":[{"start":7,"end":10},{"start":11,"end":14}]}`
+    expect send("reader", "PAGE 0 1").ends_with(`"excerpt":` + excerpt + "}]}")
+  })
+}
+
 test "a page past the end is empty" {
   with_server(() => {
     _ = commit("a", [fox])

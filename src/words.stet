@@ -1,6 +1,7 @@
 // Splits text into words. Documents, queries and highlights all use these rules, so a change here
 // means that the saved documents have to be put again.
 import codec
+import json { Json }
 import sha256
 import unicode
 
@@ -8,7 +9,7 @@ import unicode
 const max_key_size = 128
 
 // The characters from `start` up to, but not including, `end`.
-pub data Span { start: Size, end: Size }
+pub data Span is Json { start: Size, end: Size }
 
 // A word of a text. Two words match if they have the same key.
 pub data Word { span: Span, key: Text }

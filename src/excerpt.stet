@@ -1,0 +1,127 @@
+// Chooses the part of a document to show for a hit, and marks the words in it that matched.
+//
+// It works from the document's text, and not from the index, so the index needn't store offsets.
+import json { Json }
+import ./document { Field }
+import ./query { Phrase }
+import ./words { Span, Word }
+
+const max_size = 200  // in characters
+
+pub data Sought { phrase: Phrase, weight: F64 }
+
+// Every offset counts characters from the start of the field's text.
+pub data Excerpt is Json { field: Text, start: Size, end: Size, text: Text, highlights: List<Span> }
+
+// A run of words that begins with a match, and the total weight of the different phrases in it.
+data Passage { first: Size, last: Size, weight: F64 }
+
+// Returns the excerpt around the weightiest passage, or around the earliest of those that tie.
+// Returns none if nothing matches.
+pub fn best(fields: [Field], sought: [Sought]) -> Excerpt? {
+  var chosen: Excerpt? = none, weight = 0.0
+  for field in fields {
+    chars = field.text.char_list()
+    found = words.split(chars)
+    passage = best_passage(found, sought) else continue
+    if chosen is not none and passage.weight <= weight { continue }
+
+    span = with_context(passage, found, chars.size)
+    weight = passage.weight
+    chosen = Excerpt {
+      field: field.name,
+      start: span.start,
+      end: span.end,
+      text: words.text_of(chars[span.start..span.end]),
+      highlights: highlights_in(span, found, sought),
+    }
+  }
+
+  chosen
+}
+
+// ## Choosing
+
+// It goes backward, so that it always knows where each phrase next begins.
+fn best_passage(found: [Word], sought: [Sought]) -> Passage? {
+  var chosen: Passage? = none, next_starts = List<Size?>.filled(sought.size, none)
+  for first in reverse 0..found.size {
+    var begins_match = false
+    for i, term in sought {
+      if is_phrase_at(found, first, term.phrase) {
+        next_starts[i] = first
+        begins_match = true
+      }
+    }
+
+    if not begins_match { continue }
+    passage = passage_from(first, found, sought, next_starts)
+    if chosen is some(later) and later.weight > passage.weight { continue }
+    chosen = passage
+  }
+
+  chosen
+}
+
+// A match that begins the passage counts even if it's too long to be shown whole.
+fn passage_from(first: Size, found: [Word], sought: [Sought], next_starts: [Size?]) -> Passage {
+  var passage = Passage { first, last: first, weight: 0.0 }
+  for i, term in sought {
+    start = next_starts[i] else continue
+    last = start + term.phrase.size - 1
+    if start == first or found[last].span.end - found[first].span.start <= max_size {
+      passage.last = max(passage.last, last)
+      passage.weight += term.weight
+    }
+  }
+
+  passage
+}
+
+// Centers a passage in an excerpt that ends between words. It's only longer than `max_size` if the
+// passage's first word is.
+fn with_context(passage: Passage, found: [Word], text_size: Size) -> Span {
+  first = found[passage.first].span
+  spare = max(max_size - (found[passage.last].span.end - first.start), 0)
+  from = max(min(first.start - spare / 2, text_size - max_size), 0)
+  to = max(from + max_size, first.end)
+
+  before = found[..passage.first].first_where(word => word.span.start >= from)
+  after = found[passage.first..].last_where(word => word.span.end <= to)
+  Span {
+    start: if from == 0 { 0 } else { before?.span.start else first.start },
+    end: if to >= text_size { text_size } else { after?.span.end else first.end },
+  }
+}
+
+// ## Highlighting
+
+fn highlights_in(span: Span, found: [Word], sought: [Sought]) -> List<Span> {
+  var highlights = List<Span>()
+  for at, word in found {
+    is_shown = span.start <= word.span.start and word.span.end <= span.end
+    if is_shown and sought.any(term => is_in_phrase(found, at, term.phrase)) {
+      highlights.push(word.span)
+    }
+  }
+
+  highlights
+}
+
+// Returns whether the word at `at` is one of the words of a whole match of the phrase.
+fn is_in_phrase(found: [Word], at: Size, phrase: Phrase) -> Bool {
+  for start in at - phrase.size + 1..at + 1 {
+    if is_phrase_at(found, start, phrase) { return true }
+  }
+
+  false
+}
+
+fn is_phrase_at(found: [Word], start: Int, phrase: Phrase) -> Bool {
+  if start < 0 or start + phrase.size > found.size { return false }
+  for offset, key in phrase {
+    if found[start + offset].key != key { return false }
+  }
+
+  true
+}
