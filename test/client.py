@@ -1,0 +1,70 @@
+"""Starts the built server, and talks to it, for the scripts in this folder."""
+import contextlib
+import json
+import os
+import socket
+import subprocess
+
+PORT = int(os.environ["PORT"])
+
+
+class Refused(Exception):
+    """An ERR reply. Its one argument is the error's code."""
+
+
+class Client:
+    def __init__(self):
+        self.socket = socket.create_connection(("127.0.0.1", PORT), timeout=60)
+        self.replies = self.socket.makefile("rb")
+
+    def ask(self, request):
+        self.socket.sendall(request.encode() + b"\n")
+        status, _, body = self.replies.readline().decode().rstrip("\n").partition(" ")
+        if status == "ERR":
+            raise Refused(body.split()[0])
+        assert status == "OK", f"no reply to {request[:60]}"
+        return json.loads(body) if body else None
+
+    def refusal(self, request):
+        """Returns the error's code, or None if the request is accepted."""
+        try:
+            self.ask(request)
+        except Refused as refused:
+            return refused.args[0]
+
+    def commit(self, documents):
+        """Takes the fields for each id, or None to delete it."""
+        self.ask("BEGIN")
+        for id, fields in documents.items():
+            self.ask(f"DELETE {id}" if fields is None else put(id, fields))
+        return self.ask("COMMIT")
+
+    def hits(self, query, page_size=100):
+        total = self.ask(f"SEARCH {query}")["total"]
+        hits, offset = [], 0
+        while offset is not None:
+            page = self.ask(f"PAGE {offset} {page_size}")
+            hits += page["hits"]
+            offset = page.get("next")
+        assert len(hits) == total
+        return hits
+
+
+def put(id, fields):
+    return f"PUT {id} {json.dumps(fields, ensure_ascii=False, separators=(',', ':'))}"
+
+
+@contextlib.contextmanager
+def server(**settings):
+    """Runs the server on the folder data, and kills it at the end."""
+    process = subprocess.Popen(
+        [os.environ["PROGRAM"], "--listen", f"127.0.0.1:{PORT}"],
+        stdout=subprocess.PIPE,
+        env={**os.environ, **settings},
+    )
+    try:
+        assert process.stdout.readline().startswith(b"listening"), "the server didn't start"
+        yield process
+    finally:
+        process.kill()
+        process.wait()
