@@ -1,5 +1,6 @@
 // Compares searches with a slow model that has no index. The model never splits text: it builds
 // each text from its words, and so it knows where they are.
+import random
 import ./batch { Edit }
 import ./helpers { apply, put }
 import ./query { Role }
@@ -207,4 +208,23 @@ test "searches agree with the model" (steps: List<Step>, terms: List<ModelTerm>)
   for chunk in terms.chunks(each(1, 3)) {
     if chunk.any(term => term.role is not :excluded) { check_search(view, documents, chunk) }
   }
+}
+
+// Generated fields are seldom long enough to have several passages to choose from.
+test "excerpts of long fields agree with the model" (seed: u16, first: Lexeme, second: Lexeme) {
+  var rng = random.new(seed)
+  fields = List.filled_by(2, _ => List.filled_by(12, _ => Token {
+    lexeme: Lexeme.all[rng.below(3)],
+    is_fancy: rng.below(2) == 0,
+    gap: if rng.below(4) == 0 { :emoji } else { :long },
+  }))
+
+  index = helpers.index_of([put("a", [text_of(fields[0]), text_of(fields[1])])])
+
+  var terms = Lexeme.all.map(lexeme => {
+    ModelTerm { role: :optional, first: lexeme, second: none, third: none }
+  })
+
+  terms.push(ModelTerm { role: :optional, first, second, third: none })
+  check_search(View(Frozen.of(index)), [ModelDocument { name: :a, fields }], terms)
 }
