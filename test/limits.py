@@ -1,0 +1,79 @@
+#!/usr/bin/env python3
+"""Sends the largest requests that the limits allow, and then fills the server's memory."""
+import itertools
+import shutil
+import string
+
+from client import Client, Refused, put, server
+
+MAX_LINE = 1 << 20
+letters = itertools.product(string.ascii_lowercase, repeat=4)
+WORDS = ["".join(word) for word in itertools.islice(letters, 250_000)]
+
+
+def largest_transactions():
+    client = Client()
+    halves = {"a": {"body": " ".join(WORDS[:125_000])}, "b": {"body": " ".join(WORDS[125_000:])}}
+    for _ in range(2):
+        assert client.commit(halves)["documents"] == 2
+
+    many = {f"d{i}": {"body": " ".join(WORDS[i : i + 25])} for i in range(10_000)}
+    assert client.commit(many)["documents"] == 10_002
+
+    # This would remove one document more than a commit may, so it removes none.
+    for request in ["BEGIN", "DELETE a", "DELETE b", "DELETE d0"]:
+        client.ask(request)
+    assert client.refusal("COMMIT") == "too_large"
+    assert client.ask("OPEN") == {"version": 3, "documents": 10_002}
+    assert [hit["id"] for hit in client.hits('"' + " ".join(WORDS[:64]) + '"')] == ["a"]
+    assert len(client.hits(" ".join(WORDS[100:10_000:156]))) == 64 * 25 + 1
+
+
+def longest_lines():
+    client = Client()
+    room = MAX_LINE - len(put("long00", {"body": " needle"}))
+    fillers = ["x", ".", "\u0301\u0316", "\ufdfa"]
+    documents = {}
+    for i in range(16):
+        filler = fillers[i % len(fillers)]
+        documents[f"long{i:02}"] = {"body": filler * (room // len(filler.encode())) + " needle"}
+    client.commit(documents)
+    client.commit({"wide": {word: "needle" for word in WORDS[:60_000]}})
+
+    client.ask("OPEN")
+    assert len(client.hits("needle")) == 17
+    assert client.ask("GET long00") == documents["long00"]
+    assert client.refusal(put("long000", documents["long00"])) == "line_too_long"
+
+
+def full_memory():
+    reader, writer = Client(), Client()
+    writer.commit({"first": {"body": "needle"}})
+    reader.ask("OPEN")
+    expected = reader.hits("needle")
+
+    body = "needle" + "." * 50_000
+    try:
+        for count in range(1_000):
+            writer.commit({f"d{count}-{i}": {"body": body} for i in range(10)})
+        raise AssertionError("the memory never filled")
+    except Refused as refused:
+        assert refused.args == ("full",)
+
+    # Reading and deleting still work, and deleting makes room.
+    assert reader.hits("needle") == expected
+    writer = Client()
+    assert writer.ask("OPEN")["documents"] == len(writer.hits("needle")) == 1 + 10 * count
+    writer.ask("CLOSE")
+    for batch in range(count):
+        writer.commit({f"d{batch}-{i}": None for i in range(10)})
+    assert writer.commit({"last": {"body": body}})["documents"] == 2
+
+
+with server():
+    largest_transactions()
+    longest_lines()
+
+shutil.rmtree("data")
+with server(STET_MEMORY="128M"):
+    full_memory()
