@@ -10,9 +10,10 @@ import ./refusal { Refusal }
 // Documents are numbered in the order that they're put. One that's replaced gets a new number.
 pub type Number = Size
 
-// `keys` lists the document's postings, so that removing it doesn't depend on splitting its text
-// in the same way again, as a later version of Unicode might not.
-data Entry { document: Document, length: Size, keys: List<Text> }
+// `keys` names the document's postings, so that removing it doesn't depend on splitting its text
+// in the same way again, as a later version of Unicode might not. It has one on each line, which
+// takes far less memory than a list.
+data Entry { document: Document, length: Size, keys: Text }
 
 // One word's places in one document. It repeats the document's length in words, so that ranking
 // needs no other table.
@@ -104,7 +105,7 @@ fn Index.insert(edit self, analysis: Analysis) {
   @next_number += 1
   @total_length += length
   @numbers.insert(document.id, number)
-  @entries.insert(number, Entry { document, length, keys: places_by_key.keys() })
+  @entries.insert(number, Entry { document, length, keys: places_by_key.keys().join("\n") })
   for key, found in places_by_key {
     @postings.insert((key, number), Posting { length, places: found })
   }
@@ -114,7 +115,7 @@ fn Index.insert(edit self, analysis: Analysis) {
 fn Index.remove(edit self, id: Id) -> Size {
   number = @numbers.get(id) else return 0
   entry = @entries.get(number) else panic("a number belongs to a document")
-  for key in entry.keys { @postings.remove((key, number)) }
+  for key in entry.keys.lines() { @postings.remove((key, number)) }
   @entries.remove(number)
   @numbers.remove(id)
   @total_length -= entry.length

@@ -12,8 +12,9 @@ test "a word's frequency counts documents, and not longer words that begin with 
   expect index.frequency("fox") == 2 and index.frequency("fo") == 0
 }
 
+// The key of the Arabic ligature has spaces in it.
 test "replacing or deleting a document leaves none of its words behind" {
-  var index = index_of([put("a", ["red fox"]), put("a", ["grey wolf cub"])])
+  var index = index_of([put("a", ["red ﷺ fox"]), put("a", ["grey wolf cub"])])
   expect index.postings.all().keys() == [("cub", 1), ("grey", 1), ("wolf", 1)]
   expect index.total_length == 3
 
