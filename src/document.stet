@@ -2,7 +2,9 @@
 import ./places { Place }
 import ./words
 
+// Both are repeated in every hit, so these keep a page small.
 const max_id_size = 1_024
+pub const max_field_name_size = 1_024
 
 pub type Id = Text where 1 <= it.size <= max_id_size
 

@@ -49,6 +49,7 @@ fn parse_id(text: Str) -> Id {
 fn parse_document(text: Str) -> Document {
   (id, body) = first_word(text)
   fields = json.decode_strict<Map<Text, Text>>(body) catch _ { fail Refusal.bad_document }
+  if fields.any((name, _) => name.size > document.max_field_name_size) { fail Refusal.bad_document }
   Document { id: parse_id(id), fields: fields.map((name, value) => Field { name, text: value }) }
 }
 

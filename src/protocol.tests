@@ -11,6 +11,8 @@ test "a document has to be an object of strings" {
 expect parse(`PUT a {"a":"x","a":"y"}`) fails :bad_document
 expect parse("PUT {"x".repeat(1_024)} \{}") is :put(_)
 expect parse("PUT {"x".repeat(1_025)} \{}") fails :bad_id
+expect parse("PUT a \{\"{"x".repeat(1_024)}\":\"\"}") is :put(_)
+expect parse("PUT a \{\"{"x".repeat(1_025)}\":\"\"}") fails :bad_document
 expect parse("PUT a\tb \{}") fails :bad_id
 expect parse("") fails :unknown_command
 expect parse([0xff]) fails :unknown_command

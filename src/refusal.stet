@@ -3,7 +3,7 @@ pub table Refusal | message: Str {
   unknown_command | "that isn't a command"
   line_too_long   | "a line may have 1 MiB"
   bad_id          | "an id is 1 to 1024 bytes with no whitespace"
-  bad_document    | "a document is a JSON object whose values are strings"
+  bad_document    | "a document is a JSON object of strings, with names of up to 1024 bytes"
   empty_query     | "a query needs a word that isn't excluded"
   unclosed_quote  | "a phrase needs a closing quote"
   query_too_long  | "a query may have 64 words and 4096 bytes"
