@@ -3,19 +3,77 @@
 // Each field counts its words from 0.
 pub data Place { field: Size, position: Size }
 
+spec fn stands_at(fields: [List<Text>], key: Text, place: Place) -> Bool {
+  place.field < fields.size
+    and place.position < fields[place.field].size
+    and fields[place.field][place.position] == key
+}
+
+spec fn lists(listed: [Place], field: Int, position: Int) -> Bool {
+  any place in listed { place.field == field and place.position == position }
+}
+
+spec fn is_in_order(listed: [Place]) -> Bool {
+  every i in 0..listed.size {
+    every j in i + 1..listed.size {
+      listed[i].field < listed[j].field
+        or (listed[i].field == listed[j].field and listed[i].position < listed[j].position)
+    }
+  }
+}
+
 // Given the keys of each field's words, returns the places of each key, in reading order.
 pub fn by_key(fields: [List<Text>]) -> Map<Text, List<Place>> {
+  // A key is listed at every place where it stands, and at no other.
+  claim every key, listed in result {
+    every place in listed { stands_at(fields, key, place) }
+  }
+
+  claim every field, keys in fields {
+    every position, key in keys {
+      result.get(key) is some(listed) and lists(listed, field, position)
+    }
+  }
+
+  claim every _, listed in result { is_in_order(listed) }
+
   var found = Map<Text, List<Place>>()
   for field, keys in fields {
-    for position, key in keys { found.get_or_insert(key, []).push(Place { field, position }) }
+    invariant every _, listed in found {
+      is_in_order(listed) and every place in listed { place.field < field }
+    }
+
+    for position, key in keys {
+      invariant every _, listed in found {
+        is_in_order(listed) and every place in listed {
+          place.field < field or (place.field == field and place.position < position)
+        }
+      }
+
+      found.get_or_insert(key, []).push(Place { field, position })
+    }
   }
 
   found
 }
 
+spec fn is_run(words: [List<Place>], start: Place) -> Bool {
+  every offset, listed in words { lists(listed, start.field, start.position + offset) }
+}
+
 // Given the places of each of a phrase's words, in reading order, returns where the phrase begins.
 pub fn phrase_starts(words: [List<Place>]) -> List<Place> {
   require words.size >= 1
+
+  // **Phrases.** Each word of a match comes right after the one before, in the same field.
+  claim every start in result { is_run(words, start) }
+
+  // No match is missed.
+  claim if (every listed in words { is_in_order(listed) }) {
+    every start in words[0] {
+      if is_run(words, start) { result.has(start) }
+    }
+  }
 
   words[0].filter(start => is_phrase_at(words, start))
 }
@@ -29,6 +87,9 @@ fn is_phrase_at(words: [List<Place>], start: Place) -> Bool {
 }
 
 fn has_place(sorted: [Place], field: Int, position: Int) -> Bool {
+  claim if result { lists(sorted, field, position) }
+  claim if is_in_order(sorted) and lists(sorted, field, position) { result }
+
   at = sorted.partition_point(place => {
     place.field < field or (place.field == field and place.position < position)
   })

@@ -7,11 +7,24 @@ pub data Hit { number: Number, score: F64 }
 
 // The matching documents, best first.
 pub type Ranking { pub readonly hits: List<Hit> }
+  // No document is in it twice.
+  claim every i in 0..@hits.size {
+    every j in i + 1..@hits.size { @hits[i].number != @hits[j].number }
+  }
 
 pub type PageSize = Int where 1 <= it <= 100
 
 // Returns the hits that come after the first `offset`, and the next page's offset if any are left.
 pub fn Ranking.page(self, offset: Size, size: PageSize) -> ([Hit], Size?) {
+  // **Paging.** Each page carries on from the one before, and only the last has no next offset.
+  claim if offset <= @hits.size {
+    identical(@hits[..offset] + result.0, @hits[..result.1 else @hits.size])
+  }
+
+  // So that paging ends, every page before the last is full.
+  claim if result.1 is some(next) { next == offset + size and next < @hits.size }
+  claim result.0.size <= size
+
   start = min(offset, @hits.size)
   end = min(start + size, @hits.size)
   (@hits[start..end], if end < @hits.size { end } else { none })
@@ -60,6 +73,13 @@ fn tally_sought(index: Index, query: Query) -> Map<Number, Tally> {
 
 // Of two documents with the same score, the one that was put earlier comes first.
 fn in_order(tallies: Map<Number, Tally>) -> Ranking {
+  // Sorting neither loses a document nor adds one.
+  claim every number, _ in tallies {
+    any hit in result.hits { hit.number == number }
+  }
+
+  claim every hit in result.hits { tallies.has(hit.number) }
+
   var hits = tallies.map((number, tally) => Hit { number, score: tally.score })
   hits.sort_by(hit => (-hit.score, hit.number))
   Ranking { hits }

@@ -48,10 +48,37 @@ table continues_word(first: Kind, next: Kind) -> Bool {
   _       | _       => false
 }
 
+// A whole word: it has nothing that doesn't belong in it, and it couldn't go on any further.
+pub spec fn is_word(chars: [Char], span: Span) -> Bool {
+  span.start < span.end <= chars.size
+    and begins_word(kind_of(chars[span.start]))
+    and (every at in span.start + 1..span.end {
+      continues_word(kind_of(chars[span.start]), kind_of(chars[at]))
+    })
+    and (span.end == chars.size
+      or not continues_word(kind_of(chars[span.start]), kind_of(chars[span.end])))
+}
+
 // Returns the words of a text, in order.
 pub fn split(chars: [Char]) -> List<Word> {
+  claim every word in result {
+    is_word(chars, word.span) and word.key == key_of(chars[word.span.start..word.span.end])
+  }
+
+  // The words don't overlap, and no letter is left out of them.
+  claim every i in 1..result.size { result[i - 1].span.end <= result[i].span.start }
+  claim every at, c in chars {
+    if begins_word(kind_of(c)) {
+      any word in result { word.span.start <= at < word.span.end }
+    }
+  }
+
   var found = List<Word>(), start = 0
   while start < chars.size {
+    invariant every word in found {
+      is_word(chars, word.span) and word.key == key_of(chars[word.span.start..word.span.end])
+    }
+
     if not begins_word(kind_of(chars[start])) {
       start += 1
       continue
@@ -66,6 +93,9 @@ pub fn split(chars: [Char]) -> List<Word> {
 }
 
 fn end_of_word(chars: [Char], start: Size) -> Size {
+  require start < chars.size and begins_word(kind_of(chars[start]))
+  claim is_word(chars, Span { start, end: result })
+
   first = kind_of(chars[start])
   var end = start + 1
   while end < chars.size and continues_word(first, kind_of(chars[end])) { end += 1 }
@@ -75,7 +105,7 @@ fn end_of_word(chars: [Char], start: Size) -> Size {
 pub fn keys_of(text: Str) -> List<Text> { split(text.char_list()).map(word => word.key) }
 
 // A key ignores case, and how a character was encoded. It keeps accents.
-fn key_of(chars: [Char]) -> Text {
+pub fn key_of(chars: [Char]) -> Text {
   word = text_of(chars)
   key = if word.is_ascii() {
     word.lower_ascii()
@@ -87,6 +117,8 @@ fn key_of(chars: [Char]) -> Text {
 }
 
 pub fn text_of(chars: [Char]) -> Text {
+  claim result.char_list() == chars
+
   var text = ""
   for c in chars { text.push_char(c) }
   text
