@@ -16,28 +16,57 @@ pub data Excerpt is Json { field: Text, start: Size, end: Size, text: Text, high
 // A run of words that begins with a match, and the total weight of the different phrases in it.
 data Passage { first: Size, last: Size, weight: F64 }
 
+// **Highlights.** The excerpt is the field's own text, and each highlight covers exactly one whole
+// word in it, which the query has.
+pub spec fn is_faithful(excerpt: Excerpt, field: Field, sought: [Sought]) -> Bool {
+  chars = field.text.char_list()
+  excerpt.field == field.name
+    and excerpt.start <= excerpt.end <= chars.size
+    and excerpt.text.char_list() == chars[excerpt.start..excerpt.end]
+    and every span in excerpt.highlights {
+      excerpt.start <= span.start
+        and span.end <= excerpt.end
+        and words.is_word(chars, span)
+        and any term in sought { term.phrase.has(words.key_of(chars[span.start..span.end])) }
+    }
+}
+
 // Returns the excerpt around the weightiest passage, or around the earliest of those that tie.
 // Returns none if nothing matches.
 pub fn best(fields: [Field], sought: [Sought]) -> Excerpt? {
-  var chosen: Excerpt? = none, weight = 0.0
-  for field in fields {
-    chars = field.text.char_list()
-    found = words.split(chars)
-    passage = best_passage(found, sought) else continue
-    if chosen is not none and passage.weight <= weight { continue }
+  claim if result is some(excerpt) {
+    any field in fields { is_faithful(excerpt, field, sought) }
+  }
 
-    span = with_context(passage, found, chars.size)
-    weight = passage.weight
-    chosen = Excerpt {
-      field: field.name,
-      start: span.start,
-      end: span.end,
-      text: words.text_of(chars[span.start..span.end]),
-      highlights: highlights_in(span, found, sought),
+  var chosen: Excerpt? = none, chosen_weight = 0.0
+  for field in fields {
+    (excerpt, weight) = best_in(field, sought) else continue
+    if chosen is none or weight > chosen_weight {
+      chosen = excerpt
+      chosen_weight = weight
     }
   }
 
   chosen
+}
+
+// Returns one field's best excerpt, and its weight.
+fn best_in(field: Field, sought: [Sought]) -> (Excerpt, F64)? {
+  claim if result is some((excerpt, _)) { is_faithful(excerpt, field, sought) }
+
+  chars = field.text.char_list()
+  found = words.split(chars)
+  passage = try best_passage(found, sought)
+  span = with_context(passage, found, chars.size)
+  excerpt = Excerpt {
+    field: field.name,
+    start: span.start,
+    end: span.end,
+    text: words.text_of(chars[span.start..span.end]),
+    highlights: highlights_in(span, found, sought),
+  }
+
+  (excerpt, passage.weight)
 }
 
 // ## Choosing
@@ -97,6 +126,12 @@ fn with_context(passage: Passage, found: [Word], text_size: Size) -> Span {
 // ## Highlighting
 
 fn highlights_in(span: Span, found: [Word], sought: [Sought]) -> List<Span> {
+  claim every marked in result {
+    span.start <= marked.start and marked.end <= span.end and any word in found {
+      word.span == marked and any term in sought { term.phrase.has(word.key) }
+    }
+  }
+
   var highlights = List<Span>()
   for at, word in found {
     is_shown = span.start <= word.span.start and word.span.end <= span.end
@@ -110,6 +145,8 @@ fn highlights_in(span: Span, found: [Word], sought: [Sought]) -> List<Span> {
 
 // Returns whether the word at `at` is one of the words of a whole match of the phrase.
 fn is_in_phrase(found: [Word], at: Size, phrase: Phrase) -> Bool {
+  claim if result { at < found.size and phrase.has(found[at].key) }
+
   for start in at - phrase.size + 1..at + 1 {
     if is_phrase_at(found, start, phrase) { return true }
   }
@@ -118,6 +155,10 @@ fn is_in_phrase(found: [Word], at: Size, phrase: Phrase) -> Bool {
 }
 
 fn is_phrase_at(found: [Word], start: Int, phrase: Phrase) -> Bool {
+  claim result
+    == (0 <= start <= found.size - phrase.size
+      and every at in start..start + phrase.size { found[at].key == phrase[at - start] })
+
   if start < 0 or start + phrase.size > found.size { return false }
   for offset, key in phrase {
     if found[start + offset].key != key { return false }
