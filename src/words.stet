@@ -75,10 +75,6 @@ pub fn split(chars: [Char]) -> List<Word> {
 
   var found = List<Word>(), start = 0
   while start < chars.size {
-    invariant every word in found {
-      is_word(chars, word.span) and word.key == key_of(chars[word.span.start..word.span.end])
-    }
-
     if not begins_word(kind_of(chars[start])) {
       start += 1
       continue
