@@ -1,7 +1,9 @@
 // These tests run the real main on a simulated network, disk and clock.
 import json
 import tasks
-import server/scenarios { close, power_loss, set_disk_fault, start, write_bytes, write_bytes_until }
+import server/scenarios {
+  close, power_loss, set_disk_fault, start, wait, write_bytes, write_bytes_until,
+}
 import ./refusal { Refusal }
 import ./view { Page }
 
@@ -222,5 +224,18 @@ test "a line that isn't a command closes the connection, and the lines after it 
     reply = write_bytes("stranger", "HELLO\nBEGIN\n", 1s)
     expect reply.bytes() == "{Refusal.unknown_command.reply()}\n"
     expect reply.is_closed()
+  })
+}
+
+test "a session lasts while it's used, and ends after half an hour of silence" {
+  with_server(() => {
+    _ = send("reader", "OPEN")
+    for _ in 0..3 {
+      wait(29m, jumps: 3)
+      expect send("reader", "SEARCH fox") == `OK {"total":0}`
+    }
+
+    wait(31m, jumps: 3)
+    expect write_bytes("reader", "", 1s).is_closed()
   })
 }
