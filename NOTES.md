@@ -14,3 +14,28 @@ SPEC.md is a short brief, so these were decided without the owner.
 4. Every highlight marks the exact characters of a matched word in the text that I sent.
 5. My transaction is saved whole or not at all, and once it's confirmed, it survives a crash.
 6. A rare word counts for more than a common one, by the frequencies in my view.
+
+## Other rules
+**Words**
+- Compatible forms of a character match, so `ﬁn` is `fin` and `Straße` is `STRASSE`. Accents count, so `cafe` doesn't find `café`. There's no stemming, and there are no stop words.
+- In Chinese, Japanese, Thai, Lao, Khmer and Burmese, each character counts as a word, with its marks.
+- Punctuation only separates words, so a phrase matches across a comma or a full stop.
+- Field names and ids aren't searched.
+
+**Queries**
+- A term that splits into several words, such as `e-mail` or `東京`, is a phrase even without quotes.
+- A term with no words, such as `&` or a lone `-`, is ignored. A query with nothing left to seek is refused, and so is one that only excludes.
+- A term that's repeated counts once. Curly double quotes work as straight ones do.
+
+**Excerpts**
+- Of passages that weigh the same, the earliest is shown. A word of a phrase is highlighted only where the whole phrase matched.
+- A phrase that's longer than an excerpt is cut between words, but a matched word of over 200 characters is shown whole.
+- If an upgrade changes how words are split, put the documents again. Until then they're found by their old words, and such a hit may have no `excerpt`.
+
+**Transactions and views**
+- A transaction's edits apply in order. Transactions never conflict, and the later commit of an id wins. A replaced document counts as newly put when ties are broken.
+- COMMIT ends the transaction even if it's refused. An empty commit still makes a new version.
+- A document with a repeated field name, or half a surrogate pair, is refused.
+- A view doesn't see its own connection's later commits either.
+- OPEN, CLOSE and a refused SEARCH each end the current search. A page past the end is empty.
+- A view never expires while its connection is in use, and it keeps replaced and deleted documents in memory. When memory is short, PUT and COMMIT get `ERR full`, while reading and deleting go on.
