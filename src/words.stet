@@ -48,15 +48,40 @@ table continues_word(first: Kind, next: Kind) -> Bool {
   _       | _       => false
 }
 
-// A whole word: it has nothing that doesn't belong in it, and it couldn't go on any further.
+// Whether the character at `at` is a letter that follows another, with only marks between them.
+spec fn follows_letter(chars: [Char], at: Int) -> Bool {
+  0 <= at < chars.size and kind_of(chars[at]) is :letter and any before in 0..at {
+    kind_of(chars[before]) is :letter
+      and every between in before + 1..at { kind_of(chars[between]) is :mark }
+  }
+}
+
+// A whole word: it has nothing that doesn't belong in it, and it couldn't begin any earlier or go
+// on any further.
 pub spec fn is_word(chars: [Char], span: Span) -> Bool {
   span.start < span.end <= chars.size
     and begins_word(kind_of(chars[span.start]))
+    and not follows_letter(chars, span.start)
     and (every at in span.start + 1..span.end {
       continues_word(kind_of(chars[span.start]), kind_of(chars[at]))
     })
     and (span.end == chars.size
       or not continues_word(kind_of(chars[span.start]), kind_of(chars[span.end])))
+}
+
+// No part of a word is a word itself, as the `ox` of `fox` isn't.
+pub proof fn words_never_overlap(chars: [Char], a: Span, b: Span) {
+  claim if is_word(chars, a) and is_word(chars, b) and a.start <= b.start < a.end { a == b }
+
+  if is_word(chars, a) and a.start < b.start < a.end {
+    kinds = chars[a.start..b.start].map(c => kind_of(c))
+    if kinds.find_last_where(kind => kind is :letter) is some(at) {
+      prove kind_of(chars[a.start + at]) is :letter
+      prove every between in a.start + at + 1..b.start { kind_of(chars[between]) is :mark } by {
+        prove kinds[between - a.start] is not :letter
+      }
+    }
+  }
 }
 
 // Returns the words of a text, in order.
@@ -65,8 +90,24 @@ pub fn split(chars: [Char]) -> List<Word> {
     is_word(chars, word.span) and word.key == key_of(chars[word.span.start..word.span.end])
   }
 
-  // The words don't overlap, and no letter is left out of them.
-  claim every i in 1..result.size { result[i - 1].span.end <= result[i].span.start }
+  // The words don't overlap, and no word or letter is left out of them.
+  claim every j in 0..result.size {
+    every i in 0..j { result[i].span.end <= result[j].span.start }
+  }
+
+  claim every span: Span {
+    if is_word(chars, span) {
+      any word in result { word.span == span }
+    }
+  } by {
+    prove begins_word(kind_of(chars[span.start]))
+    prove every word in result {
+      if word.span.start <= span.start < word.span.end { word.span == span }
+    } by {
+      words_never_overlap(chars, word.span, span)
+    }
+  }
+
   claim every at, c in chars {
     if begins_word(kind_of(c)) {
       any word in result { word.span.start <= at < word.span.end }
@@ -75,6 +116,12 @@ pub fn split(chars: [Char]) -> List<Word> {
 
   var found = List<Word>(), start = 0
   while start < chars.size {
+    invariant every at in start..chars.size {
+      if every between in start..at { kind_of(chars[between]) is :mark } {
+        not follows_letter(chars, at)
+      }
+    }
+
     if not begins_word(kind_of(chars[start])) {
       start += 1
       continue
@@ -90,7 +137,7 @@ pub fn split(chars: [Char]) -> List<Word> {
 
 fn end_of_word(chars: [Char], start: Size) -> Size {
   require start < chars.size and begins_word(kind_of(chars[start]))
-  claim is_word(chars, Span { start, end: result })
+  claim if not follows_letter(chars, start) { is_word(chars, Span { start, end: result }) }
 
   first = kind_of(chars[start])
   var end = start + 1
