@@ -3,6 +3,12 @@
 // Each field counts its words from 0.
 pub data Place { field: Size, position: Size }
 
+// Whether one field's keys, from `start` on, are those of a phrase.
+pub spec fn begins_phrase(keys: [Text], start: Int, phrase: [Text]) -> Bool {
+  0 <= start <= keys.size - phrase.size
+    and every at in start..start + phrase.size { keys[at] == phrase[at - start] }
+}
+
 spec fn stands_at(fields: [List<Text>], key: Text, place: Place) -> Bool {
   place.field < fields.size
     and place.position < fields[place.field].size

@@ -84,6 +84,12 @@ pub proof fn words_never_overlap(chars: [Char], a: Span, b: Span) {
   }
 }
 
+pub spec fn is_in_order(found: [Word]) -> Bool {
+  every j, word in found {
+    word.span.start < word.span.end and every i in 0..j { found[i].span.end <= word.span.start }
+  }
+}
+
 // Returns the words of a text, in order.
 pub fn split(chars: [Char]) -> List<Word> {
   claim every word in result {
@@ -91,10 +97,7 @@ pub fn split(chars: [Char]) -> List<Word> {
   }
 
   // The words don't overlap, and no word or letter is left out of them.
-  claim every j in 0..result.size {
-    every i in 0..j { result[i].span.end <= result[j].span.start }
-  }
-
+  claim is_in_order(result)
   claim every span: Span {
     if is_word(chars, span) {
       any word in result { word.span == span }
