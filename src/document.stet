@@ -26,10 +26,43 @@ pub spec fn Document.has_phrase(self, phrase: [Text]) -> Bool {
   any field in @fields { field.has_phrase(phrase) }
 }
 
+pub spec fn Document.has_word(self, key: Text) -> Bool {
+  any field in @fields { words.keys_of(field.text).has(key) }
+}
+
+pub spec fn Document.length(self) -> Int { @fields.sum(field => words.keys_of(field.text).size) }
+
+spec fn Document.has_word_at(self, key: Text, place: Place) -> Bool {
+  place.field < @fields.size
+    and place.position < words.keys_of(@fields[place.field].text).size
+    and words.keys_of(@fields[place.field].text)[place.position] == key
+}
+
+// Whether these are all the places where a word stands, in reading order, and there are some.
+pub spec fn Document.has_word_just_at(self, key: Text, listed: [Place]) -> Bool {
+  listed.size >= 1
+    and places.is_in_order(listed)
+    and (every place in listed { @has_word_at(key, place) })
+    and every number, field in @fields {
+      every position, other in words.keys_of(field.text) {
+        if other == key { places.lists(listed, number, position) }
+      }
+    }
+}
+
 // A document with its number of words, and the places of each one.
-pub data Analysis { document: Document, length: Size, places_by_key: Map<Text, List<Place>> }
+pub type Analysis {
+  pub readonly document: Document,
+  pub readonly length: Size,
+  pub readonly places_by_key: Map<Text, List<Place>>,
+}
+  claim @length == @document.length()
+  claim every key, listed in @places_by_key { @document.has_word_just_at(key, listed) }
+  claim every key: Text { @places_by_key.has(key) == @document.has_word(key) }
 
 pub fn Document.analyze(self) -> Analysis {
+  claim result.document == self
+
   keys = @fields.map(field => words.keys_of(field.text))
   Analysis {
     document: self,

@@ -15,11 +15,11 @@ spec fn stands_at(fields: [List<Text>], key: Text, place: Place) -> Bool {
     and fields[place.field][place.position] == key
 }
 
-spec fn lists(listed: [Place], field: Int, position: Int) -> Bool {
+pub spec fn lists(listed: [Place], field: Int, position: Int) -> Bool {
   any place in listed { place.field == field and place.position == position }
 }
 
-spec fn is_in_order(listed: [Place]) -> Bool {
+pub spec fn is_in_order(listed: [Place]) -> Bool {
   every i in 0..listed.size {
     every j in i + 1..listed.size {
       listed[i].field < listed[j].field
@@ -41,7 +41,7 @@ pub fn by_key(fields: [List<Text>]) -> Map<Text, List<Place>> {
     }
   }
 
-  claim every _, listed in result { is_in_order(listed) }
+  claim every _, listed in result { listed.size >= 1 and is_in_order(listed) }
 
   var found = Map<Text, List<Place>>()
   for field, keys in fields {
