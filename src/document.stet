@@ -15,10 +15,17 @@ pub fn Document.bytes(self) -> Int {
   @id.size + @fields.sum(field => field.name.size + field.text.size)
 }
 
+// The keys of a field's words, in order. A rule on the saved index has to have a value even for a
+// text that's too large to split, which no document can have been indexed with.
+pub spec fn Field.keys(self) -> [Text] {
+  if words.keys_of(@text) returns keys { return keys }
+  []
+}
+
 // **Phrases.** Whether a phrase's words follow one another in a field's text, or in the text of one
 // of a document's fields. Every claim about what matches is in these terms, and not the index's.
 pub spec fn Field.has_phrase(self, phrase: [Text]) -> Bool {
-  keys = words.keys_of(@text)
+  keys = @keys()
   any start in 0..keys.size { places.begins_phrase(keys, start, phrase) }
 }
 
@@ -27,15 +34,15 @@ pub spec fn Document.has_phrase(self, phrase: [Text]) -> Bool {
 }
 
 pub spec fn Document.has_word(self, key: Text) -> Bool {
-  any field in @fields { words.keys_of(field.text).has(key) }
+  any field in @fields { field.keys().has(key) }
 }
 
-pub spec fn Document.length(self) -> Int { @fields.sum(field => words.keys_of(field.text).size) }
+pub spec fn Document.length(self) -> Int { @fields.sum(field => field.keys().size) }
 
 spec fn Document.has_word_at(self, key: Text, place: Place) -> Bool {
   place.field < @fields.size
-    and place.position < words.keys_of(@fields[place.field].text).size
-    and words.keys_of(@fields[place.field].text)[place.position] == key
+    and place.position < @fields[place.field].keys().size
+    and @fields[place.field].keys()[place.position] == key
 }
 
 // Whether these are all the places where a word stands, in reading order, and there are some.
@@ -44,7 +51,7 @@ pub spec fn Document.has_word_just_at(self, key: Text, listed: [Place]) -> Bool 
     and places.is_in_order(listed)
     and (every place in listed { @has_word_at(key, place) })
     and every number, field in @fields {
-      every position, other in words.keys_of(field.text) {
+      every position, other in field.keys() {
         if other == key { places.lists(listed, number, position) }
       }
     }

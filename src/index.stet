@@ -34,17 +34,68 @@ pub type Index {
 pub Index is store.Tables
 
 pub Index is saved_state.Stored {
-  fn rules(_before: Index, after: Index, edit tx: saved_state.Tx) {
+  fn rules(before: Index, after: Index, edit tx: saved_state.Tx) {
     tx.guard_rule(
       "there are as many documents as ids",
       after.numbers.size() == after.entries.size(),
     )
+
+    proved require if before.is_valid() { after.is_valid() }
   }
 }
 
 pub const database = saved_state.Database<Index>.new()
 
 pub fn Index.new() -> Index { Index {} }
+
+// ## What every commit keeps true
+
+// **The index.** The ids, the postings and the total length all agree with the documents' text.
+pub spec fn Index.is_valid(self) -> Bool {
+  @are_ids_valid() and @are_postings_valid() and @is_length_valid()
+}
+
+pub proof fn new_index_is_valid() { claim Index {}.is_valid() }
+
+// Each id leads to a document with that id, and each document is the one that its id leads to.
+spec fn Index.are_ids_valid(self) -> Bool {
+  (every id: Id {
+    if @numbers.row(id) is some(number) {
+      @entries.row(number) is some(entry) and entry.document.id == id
+    }
+  })
+    and every number: Number {
+      if @entries.row(number) is some(entry) {
+        number < @next_number and @numbers.row(entry.document.id) == number
+      }
+    }
+}
+
+// A document has a posting for each of its words, and there are no others.
+spec fn Index.are_postings_valid(self) -> Bool {
+  every key: Text {
+    every number: Number {
+      is_posting_valid(@postings.row((key, number)), key, @entries.row(number))
+    }
+  }
+}
+
+spec fn is_posting_valid(row: Posting?, key: Text, owner: Entry?) -> Bool {
+  match (row, owner) {
+    (some(posting), some(entry)) => posting.length == entry.length
+      and entry.document.has_word_just_at(key, posting.places)
+      and entry.keys.parts('\n').has(key)
+    (some(_), none) => false
+    (none, some(entry)) => not entry.document.has_word(key)
+    (none, none) => true
+  }
+}
+
+spec fn Index.is_length_valid(self) -> Bool {
+  @total_length == @entries.sum(entry => entry.length) and every number: Number {
+    if @entries.row(number) is some(entry) { entry.length == entry.document.length() }
+  }
+}
 
 // ## Reading
 
@@ -88,8 +139,12 @@ fn Index.count_in(self, number: Number, phrase: Phrase) -> Size {
 
 // Makes a batch's edits in order, as the next version. If this fails, discard the Index.
 pub fn Index.apply(edit self, edits: Batch) {
+  claim if (old self).is_valid() { @is_valid() }
+
   var removed_words = 0
   for next in edits.edits {
+    invariant if (old self).is_valid() { @is_valid() }
+
     // Removing a word takes as long as adding one, and other commits wait meanwhile.
     removed_words += @remove(next.id())
     if removed_words > batch.max_words { fail Refusal.too_large }
@@ -100,22 +155,73 @@ pub fn Index.apply(edit self, edits: Batch) {
 }
 
 fn Index.insert(edit self, analysis: Analysis) {
+  claim if (old self).is_valid() { @is_valid() }
+
   Analysis { document, length, places_by_key } = analysis
   number = @next_number
   @next_number += 1
   @total_length += length
   @numbers.insert(document.id, number)
-  @entries.insert(number, Entry { document, length, keys: places_by_key.keys().join("\n") })
+  @entries.insert(number, Entry { document, length, keys: on_lines(places_by_key.keys()) })
   for key, found in places_by_key {
+    invariant every other: Text {
+      every owner: Number {
+        if owner == number and not _rest.has(other) and places_by_key.get(other) is some(listed) {
+          @postings.row((other, owner)) is some(posting)
+            and posting.length == length
+            and posting.places == listed
+        } else {
+          @postings.row((other, owner)) == (old @postings).row((other, owner))
+        }
+      }
+    }
+
     @postings.insert((key, number), Posting { length, places: found })
+  }
+}
+
+// A key that had a line break would be read back as two, and its posting would never be removed.
+fn on_lines(keys: [Text]) -> Text {
+  require keys.all(key => not key.has('\n'))
+  claim every key in keys { result.parts('\n').has(key) }
+
+  proof each_is_a_part(keys)
+  keys.join("\n")
+}
+
+proof fn each_is_a_part(keys: [[u8]]) {
+  require every key in keys { not key.has('\n') }
+  claim if keys.size > 0 { keys.join("\n").parts('\n') == keys }
+
+  if keys.size == 1 { parts_one(keys[0], '\n') }
+  if keys.size > 1 {
+    each_is_a_part(keys[..keys.size - 1])
+    parts_join(keys[..keys.size - 1].join("\n"), '\n', keys[keys.size - 1])
   }
 }
 
 // Returns how many words the document had, which is 0 if there wasn't one.
 fn Index.remove(edit self, id: Id) -> Size {
+  claim if (old self).is_valid() { @is_valid() }
+
   number = @numbers.get(id) else return 0
   entry = @entries.get(number) else panic("a number belongs to a document")
-  for key in entry.keys.lines() { @postings.remove((key, number)) }
+  keys = entry.keys.split('\n').list()
+  for done, key in keys {
+    invariant every other: Text {
+      every owner: Number {
+        @postings.row((other, owner))
+          == if owner == number and keys[..done].has(other) {
+            none
+          } else {
+            (old @postings).row((other, owner))
+          }
+      }
+    }
+
+    @postings.remove((key, number))
+  }
+
   @entries.remove(number)
   @numbers.remove(id)
   @total_length -= entry.length

@@ -26,3 +26,11 @@ test "a word that's cut out of its text is the same word" (text: Text) {
     expect keys_of(text_of(chars[word.span.start..word.span.end])) == [word.key]
   }
 }
+
+// The index refuses such a key, since it keeps a document's keys one on each line.
+test "no character puts a line break in a key" {
+  for code in 0..=0x10ffff {
+    c = Char.of(u32(code)) else continue
+    if kind_of(c) is not :separator { expect not key_of([c]).has('\n') }
+  }
+}
