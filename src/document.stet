@@ -47,7 +47,8 @@ spec fn Document.has_word_at(self, key: Text, place: Place) -> Bool {
 
 // Whether these are all the places where a word stands, in reading order, and there are some.
 pub spec fn Document.has_word_just_at(self, key: Text, listed: [Place]) -> Bool {
-  listed.size >= 1
+  @has_word(key)
+    and listed.size >= 1
     and places.is_in_order(listed)
     and (every place in listed { @has_word_at(key, place) })
     and every number, field in @fields {

@@ -52,7 +52,7 @@ pub fn Index.new() -> Index { Index {} }
 
 // **The index.** The ids, the postings and the total length all agree with the documents' text.
 pub spec fn Index.is_valid(self) -> Bool {
-  @are_ids_valid() and @are_postings_valid() and @is_length_valid()
+  @are_ids_valid() and @are_postings_valid() and @are_frequencies_valid() and @is_length_valid()
 }
 
 pub proof fn new_index_is_valid() { claim Index {}.is_valid() }
@@ -91,6 +91,14 @@ spec fn is_posting_valid(row: Posting?, key: Text, owner: Entry?) -> Bool {
   }
 }
 
+spec fn Index.are_frequencies_valid(self) -> Bool {
+  every key: Text { @postings.count_in(:under(key)) == @documents_with(key) }
+}
+
+pub spec fn Index.documents_with(self, key: Text) -> Int {
+  @entries.sum(entry => if entry.document.has_word(key) { 1 } else { 0 })
+}
+
 spec fn Index.is_length_valid(self) -> Bool {
   @total_length == @entries.sum(entry => entry.length) and every number: Number {
     if @entries.row(number) is some(entry) { entry.length == entry.document.length() }
@@ -109,7 +117,11 @@ pub fn Index.document(self, number: Number) -> Document {
 }
 
 // Returns how many documents have a word.
-pub fn Index.frequency(self, key: Str) -> Int { @postings.count_under(key) }
+pub fn Index.frequency(self, key: Str) -> Int {
+  claim if @is_valid() { result == @documents_with(key) }
+
+  @postings.count_under(key)
+}
 
 // Returns the documents that have a phrase. It only visits those that have its rarest word.
 pub fn Index.search(self, phrase: Phrase) -> List<Found> {
@@ -176,6 +188,12 @@ fn Index.insert(edit self, analysis: Analysis) {
       }
     }
 
+    invariant every other: Text {
+      @postings.count_in(:under(other))
+        == (old @postings).count_in(:under(other))
+          + if places_by_key.has(other) and not _rest.has(other) { 1 } else { 0 }
+    }
+
     @postings.insert((key, number), Posting { length, places: found })
   }
 }
@@ -219,7 +237,25 @@ fn Index.remove(edit self, id: Id) -> Size {
       }
     }
 
+    invariant every other: Text {
+      @postings.count_in(:under(other))
+        == (old @postings).count_in(:under(other))
+          - if keys[..done].has(other) and (old @postings).row((other, number)) is not none {
+            1
+          } else {
+            0
+          }
+    }
+
     @postings.remove((key, number))
+  }
+
+  // It had a posting for each of its words, and for no other.
+  prove if (old self).is_valid() {
+    every key: Text {
+      (keys.has(key) and (old @postings).row((key, number)) is not none)
+        == entry.document.has_word(key)
+    }
   }
 
   @entries.remove(number)
