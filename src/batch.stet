@@ -20,6 +20,8 @@ pub type Batch { pub readonly edits: List<Edit> = [], bytes: Int = 0, words: Int
 pub fn Batch.new() -> Batch { Batch {} }
 
 pub fn Batch.add(edit self, take next: Edit) {
+  claim if succeeds { identical(@edits, old @edits + [next]) }
+
   (bytes, words): (Int, Int) = match next {
     :put(analysis) => (analysis.document.bytes(), analysis.length)
     :delete(id) => (id.size, 0)

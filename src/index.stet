@@ -1,7 +1,7 @@
 // The saved documents, and the index that finds them by their words.
 import server/saved_state
 import server/store
-import ./batch { Batch }
+import ./batch { Batch, Edit }
 import ./document { Analysis, Document, Id }
 import ./places { Place }
 import ./query { Phrase }
@@ -109,10 +109,23 @@ spec fn Index.is_length_valid(self) -> Bool {
 
 pub fn Index.document_count(self) -> Size { @entries.size() }
 
-pub fn Index.find(self, id: Id) -> Document? { @document(try @numbers.get(id)) }
+// The document that has a number, and the one that has an id.
+pub spec fn Index.at(self, number: Number) -> Document? { @entries.row(number)?.document }
+
+pub spec fn Index.named(self, id: Id) -> Document? {
+  if @numbers.row(id) is some(number) { @at(number) } else { none }
+}
+
+pub fn Index.find(self, id: Id) -> Document? {
+  claim result == @named(id)
+
+  @document(try @numbers.get(id))
+}
 
 // `number` has to come from this version of the index.
 pub fn Index.document(self, number: Number) -> Document {
+  claim @at(number) == result
+
   @entries.read(number, entry => entry.document) else panic("a number belongs to a document")
 }
 
@@ -149,13 +162,34 @@ fn Index.count_in(self, number: Number, phrase: Phrase) -> Size {
 
 // ## Writing
 
+// What an id has after some edits: whatever the last one to name it left, or else what it had.
+spec fn after_edits(had: Document?, id: Id, edits: [Edit]) -> Document? {
+  last = edits.last() else return had
+  match last {
+    :put(analysis) if analysis.document.id == id => analysis.document
+    :delete(deleted) if deleted == id => none
+    else => after_edits(had, id, edits[..edits.size - 1])
+  }
+}
+
 // Makes a batch's edits in order, as the next version. If this fails, discard the Index.
 pub fn Index.apply(edit self, edits: Batch) {
   claim if (old self).is_valid() { @is_valid() }
 
+  // **Transactions.** Every edit is made, and no other document changes.
+  claim if succeeds and (old self).is_valid() {
+    every id: Id {
+      @named(id) == after_edits((old self).named(id), id, edits.edits)
+    }
+  }
+
   var removed_words = 0
-  for next in edits.edits {
-    invariant if (old self).is_valid() { @is_valid() }
+  for done, next in edits.edits {
+    invariant if (old self).is_valid() {
+      @is_valid() and every id: Id {
+        @named(id) == after_edits((old self).named(id), id, edits.edits[..done])
+      }
+    }
 
     // Removing a word takes as long as adding one, and other commits wait meanwhile.
     removed_words += @remove(next.id())
@@ -168,6 +202,12 @@ pub fn Index.apply(edit self, edits: Batch) {
 
 fn Index.insert(edit self, analysis: Analysis) {
   claim if (old self).is_valid() { @is_valid() }
+  claim if (old self).is_valid() {
+    every id: Id {
+      @named(id)
+        == if id == analysis.document.id { some(analysis.document) } else { (old self).named(id) }
+    }
+  }
 
   Analysis { document, length, places_by_key } = analysis
   number = @next_number
@@ -221,6 +261,11 @@ proof fn each_is_a_part(keys: [[u8]]) {
 // Returns how many words the document had, which is 0 if there wasn't one.
 fn Index.remove(edit self, id: Id) -> Size {
   claim if (old self).is_valid() { @is_valid() }
+  claim if (old self).is_valid() {
+    every other: Id {
+      @named(other) == if other == id { none } else { (old self).named(other) }
+    }
+  }
 
   number = @numbers.get(id) else return 0
   entry = @entries.get(number) else panic("a number belongs to a document")
