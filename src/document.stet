@@ -18,6 +18,7 @@ pub fn Document.bytes(self) -> Int {
 // The keys of a field's words, in order. A rule on the saved index has to have a value even for a
 // text that's too large to split, which no document can have been indexed with.
 pub spec fn Field.keys(self) -> [Text] {
+  opaque
   if words.keys_of(@text) returns keys { return keys }
   []
 }
@@ -56,6 +57,52 @@ pub spec fn Document.has_word_just_at(self, key: Text, listed: [Place]) -> Bool 
         if other == key { places.lists(listed, number, position) }
       }
     }
+}
+
+// A document that has a phrase has each of its words.
+pub proof fn Document.phrase_has_words(self, phrase: [Text]) {
+  about @has_phrase(phrase)
+  claim if @has_phrase(phrase) {
+    every key in phrase { @has_word(key) }
+  }
+
+  claim if phrase.size == 1 and @has_word(phrase[0]) { @has_phrase(phrase) }
+}
+
+// Given the places of each of a phrase's words, a run of them is a match in the text.
+pub proof fn Document.runs_are_phrases(self, phrase: [Text], listed: [List<Place>]) {
+  require listed.size == phrase.size >= 1
+  require every i, key in phrase { @has_word_just_at(key, listed[i]) }
+  claim @has_phrase(phrase) == any start in listed[0] { places.is_run(listed, start) }
+
+  prove every start in listed[0] {
+    if places.is_run(listed, start) { @has_phrase(phrase) }
+  } by {
+    keys = @fields[start.field].keys()
+    prove every at in start.position..start.position + phrase.size {
+      at < keys.size and keys[at] == phrase[at - start.position]
+    } by {
+      prove places.lists(listed[at - start.position], start.field, at)
+    }
+
+    prove places.lists(listed[phrase.size - 1], start.field, start.position + phrase.size - 1)
+    prove places.begins_phrase(keys, start.position, phrase)
+    prove @fields[start.field].has_phrase(phrase)
+  }
+
+  prove every number, field in @fields {
+    every position in 0..field.keys().size {
+      if places.begins_phrase(field.keys(), position, phrase) {
+        any start in listed[0] { places.is_run(listed, start) }
+      }
+    }
+  } by {
+    prove every i in 0..phrase.size { places.lists(listed[i], number, position + i) } by {
+      prove field.keys()[position + i] == phrase[i]
+    }
+
+    prove places.lists(listed[0], number, position)
+  }
 }
 
 // A document with its number of words, and the places of each one.

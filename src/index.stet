@@ -136,14 +136,46 @@ pub fn Index.frequency(self, key: Str) -> Int {
   @postings.count_under(key)
 }
 
+pub spec fn Index.has_phrase(self, number: Number, phrase: [Text]) -> Bool {
+  @at(number) is some(document) and document.has_phrase(phrase)
+}
+
 // Returns the documents that have a phrase. It only visits those that have its rarest word.
 pub fn Index.search(self, phrase: Phrase) -> List<Found> {
+  // **Phrases.** It finds just the documents that have the phrase in one field's text, once each.
+  claim if @is_valid() {
+    every number: Number {
+      result.any(it => it.number == number) == @has_phrase(number, phrase)
+    }
+  }
+
+  claim every j in 0..result.size {
+    every i in 0..j { result[i].number != result[j].number }
+  }
+
+  claim if @is_valid() {
+    every it in result {
+      @at(it.number) is some(document) and it.length == document.length()
+    }
+  }
+
   rarest = phrase.min_by(key => @frequency(key)) else panic("a phrase has a word")
   var found = List<Found>()
   for row in @postings.all().under(rarest) {
+    invariant every it in found { not _rest.rows_left().has((rarest, it.number)) }
+    invariant if @is_valid() {
+      every number: Number {
+        found.any(it => it.number == number)
+          == (@has_phrase(number, phrase) and not _rest.rows_left().has((rarest, number)))
+      }
+    }
+
     number = row.key().1
     posting = row.value()
+    prove row.key().0 == rarest
+    prove @postings.row((rarest, number)) == posting
     count = if phrase.size == 1 { posting.places.size } else { @count_in(number, phrase) }
+    prove if @is_valid() { (count > 0) == @has_phrase(number, phrase) }
     if count > 0 { found.push(Found { number, length: posting.length, count }) }
   }
 
@@ -151,10 +183,21 @@ pub fn Index.search(self, phrase: Phrase) -> List<Found> {
 }
 
 fn Index.count_in(self, number: Number, phrase: Phrase) -> Size {
+  claim if @is_valid() { (result > 0) == @has_phrase(number, phrase) }
+
   var words = List<List<Place>>()
-  for key in phrase {
+  for done, key in phrase {
+    invariant words.size == done
+    invariant every i in 0..done {
+      @postings.row((phrase[i], number)) is some(it) and it.places == words[i]
+    }
+
     posting = @postings.get((key, number)) else return 0
     words.push(posting.places)
+  }
+
+  proof {
+    if @is_valid() and @at(number) is some(document) { document.runs_are_phrases(phrase, words) }
   }
 
   places.phrase_starts(words).size

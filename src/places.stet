@@ -63,7 +63,7 @@ pub fn by_key(fields: [List<Text>]) -> Map<Text, List<Place>> {
   found
 }
 
-spec fn is_run(words: [List<Place>], start: Place) -> Bool {
+pub spec fn is_run(words: [List<Place>], start: Place) -> Bool {
   every offset, listed in words { lists(listed, start.field, start.position + offset) }
 }
 
