@@ -1,4 +1,5 @@
 // Reads a query such as `fox +"deep snow" -wolf`.
+import ./document { Document }
 import ./refusal { Refusal }
 import ./words
 
@@ -14,6 +15,16 @@ pub data Term { role: Role, phrase: Phrase }
 
 // No phrase is sought twice, so repeating one doesn't add to its weight.
 pub data Query { sought: List<Term> = [], excluded: List<Phrase> = [] }
+
+// **Matching.** A document matches if it has some term that's sought, every required one and no
+// excluded one.
+pub spec fn Query.matches(self, document: Document) -> Bool {
+  (any term in @sought { document.has_phrase(term.phrase) })
+    and (every term in @sought {
+      if term.role is :required { document.has_phrase(term.phrase) }
+    })
+    and every phrase in @excluded { not document.has_phrase(phrase) }
+}
 
 pub fn parse(text: Str) -> Query fails Refusal {
   if text.size > max_size { fail Refusal.query_too_long }

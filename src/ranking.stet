@@ -1,6 +1,6 @@
 // Decides which documents match a query, puts them in order, and cuts them into pages.
 import ./index { Index, Number }
-import ./query { Phrase, Query }
+import ./query { Phrase, Query, Term }
 import ./scoring
 
 pub data Hit { number: Number, score: F64 }
@@ -10,6 +10,13 @@ pub type Ranking { pub readonly hits: List<Hit> }
   // No document is in it twice.
   claim every i in 0..@hits.size {
     every j in i + 1..@hits.size { @hits[i].number != @hits[j].number }
+  }
+  // No hit comes before one with a higher score, or before an earlier document with the same score.
+  claim every i in 0..@hits.size {
+    every j in i + 1..@hits.size {
+      not (@hits[i].score < @hits[j].score)
+        and if @hits[i].score == @hits[j].score { @hits[i].number < @hits[j].number }
+    }
   }
 
 pub type PageSize = Int where 1 <= it <= 100
@@ -33,11 +40,58 @@ pub fn Ranking.page(self, offset: Size, size: PageSize) -> ([Hit], Size?) {
 // A document's score so far, and how many of the required terms it has.
 data Tally { score: F64 = 0.0, required: Size = 0 }
 
-// A document matches if it has some term that's sought, every required one and no excluded one.
+pub spec fn Ranking.has(self, number: Number) -> Bool {
+  any hit in @hits { hit.number == number }
+}
+
+// Whether a document has any of some terms, and how many of the required ones it has.
+spec fn has_any(index: Index, number: Number, terms: [Term]) -> Bool {
+  any term in terms { index.has_phrase(number, term.phrase) }
+}
+
+spec fn required_in(index: Index, number: Number, terms: [Term]) -> Int {
+  terms.count(term => term.role is :required and index.has_phrase(number, term.phrase))
+}
+
+// Whether there's a right tally for each document that has any of some terms, and for no other.
+spec fn are_tallied(tallies: Map<Number, Tally>, index: Index, terms: [Term]) -> Bool {
+  every number: Number {
+    tallies.has(number) == has_any(index, number, terms)
+      and (tallies.get(number)?.required else 0) == required_in(index, number, terms)
+  }
+}
+
 pub fn rank(index: Index, query: Query) -> Ranking {
+  // It has every document that matches, and nothing else.
+  claim if index.is_valid() {
+    every number: Number {
+      result.has(number) == (index.at(number) is some(document) and query.matches(document))
+    }
+  }
+
   var tallies = tally_sought(index, query)
-  for phrase in query.excluded {
-    for found in index.search(phrase) { tallies.swap_remove(found.number) }
+  spec sought = tallies
+  for done, phrase in query.excluded {
+    invariant every number, tally in tallies { sought.get(number)?.required == tally.required }
+    invariant if index.is_valid() {
+      every number: Number {
+        tallies.has(number)
+          == (sought.has(number)
+            and every other in query.excluded[..done] { not index.has_phrase(number, other) })
+      }
+    }
+
+    spec earlier = tallies
+    excluded = index.search(phrase)
+    for at, found in excluded {
+      invariant every number, tally in tallies { sought.get(number)?.required == tally.required }
+      invariant every number: Number {
+        tallies.has(number)
+          == (earlier.has(number) and not excluded[..at].any(it => it.number == number))
+      }
+
+      tallies.swap_remove(found.number)
+    }
   }
 
   required = query.sought.count(term => term.role is :required)
@@ -56,12 +110,26 @@ pub fn weight(index: Index, phrase: Phrase) -> F64 {
 }
 
 fn tally_sought(index: Index, query: Query) -> Map<Number, Tally> {
+  claim if index.is_valid() { are_tallied(result, index, query.sought) }
+
   // This is only used if a word is found, so neither number is 0.
   average_length = F64(index.total_length) / F64(index.document_count())
   var tallies = Map<Number, Tally>()
-  for term in query.sought {
+  for done, term in query.sought {
+    invariant if index.is_valid() { are_tallied(tallies, index, query.sought[..done]) }
+
     term_weight = weight(index, term.phrase)
-    for found in index.search(term.phrase) {
+    spec earlier = tallies
+    holders = index.search(term.phrase)
+    for at, found in holders {
+      invariant every number: Number {
+        is_counted = holders[..at].any(it => it.number == number)
+        tallies.has(number) == (earlier.has(number) or is_counted)
+          and (tallies.get(number)?.required else 0)
+            == (earlier.get(number)?.required else 0)
+              + if is_counted and term.role is :required { 1 } else { 0 }
+      }
+
       edit tally = tallies.get_or_insert(found.number, Tally {})
       tally.score += term_weight * scoring.strength(found.count, found.length, average_length)
       if term.role is :required { tally.required += 1 }
