@@ -3,7 +3,7 @@
 import json { Json }
 import ./document { Document, Id }
 import ./excerpt { Excerpt, Sought }
-import ./index { Index }
+import ./index { Index, Number }
 import ./query { Query }
 import ./ranking { Hit, PageSize, Ranking }
 
@@ -11,18 +11,49 @@ pub type View { index: Frozen<Index> }
 
 // A search keeps its view's index, so its hits can't be looked up in any other.
 pub type Search { index: Frozen<Index>, sought: List<Sought>, ranking: Ranking }
+  // Each hit has something to highlight.
+  claim if @index.is_valid() {
+    every hit in @ranking.hits {
+      any term in @sought { @index.has_phrase(hit.number, term.phrase) }
+    }
+  }
 
 // `next` is the offset of the following page, unless this is the last.
 pub data Page is Json { total: Size, hits: List<ShownHit>, next: Size? }
 
 // A hit only lacks an excerpt if it was indexed by a build that split its words differently.
-pub data ShownHit is Json { id: Text, score: F64, excerpt: Excerpt? }
+pub data ShownHit is Json { id: Id, score: F64, excerpt: Excerpt? }
 
 pub fn View.new(take index: Frozen<Index>) -> View { View { index } }
 
 pub fn View.get(self, id: Id) -> Document? uses nothing { @index.find(id) }
 
+// The ids of all of a search's hits, best first.
+spec fn Search.ids(self) -> [Text] { @ranking.hits.map(hit => id_of(@index, hit.number)) }
+
+spec fn id_of(index: Index, number: Number) -> Text {
+  if index.at(number) is some(document) { document.id } else { "" }
+}
+
 pub fn View.search(self, query: Query) -> Search uses nothing {
+  // **Paging.** The hits are the ids of the view's matching documents, once each.
+  claim if @index.is_valid() {
+    every id: Id {
+      result.ids().has(id) == (@index.named(id) is some(document) and query.matches(document))
+    }
+  }
+
+  claim if @index.is_valid() {
+    every j, id in result.ids() {
+      every i in 0..j { result.ids()[i] != id }
+    }
+  }
+
+  // Its pages will show this view's documents, and highlight this query's terms.
+  claim identical(result.index, @index)
+  claim result.sought.size == query.sought.size
+    and every i, term in query.sought { result.sought[i].phrase == term.phrase }
+
   sought = query.sought.map(term => {
     Sought { phrase: term.phrase, weight: ranking.weight(@index, term.phrase) }
   })
@@ -33,11 +64,38 @@ pub fn View.search(self, query: Query) -> Search uses nothing {
 pub fn Search.total(self) -> Size { @ranking.hits.size }
 
 pub fn Search.page(self, offset: Size, size: PageSize) -> Page uses nothing {
+  // **Paging.** A page has the next `size` of the search's ids, or all that are left, and says
+  // where the rest begin.
+  claim result.total == @ids().size
+  claim result.hits.map(hit => hit.id)
+    == @ids()[min(offset, result.total)..min(offset + size, result.total)]
+  claim match result.next {
+    some(next) => next == offset + size and next < result.total
+    none => offset + size >= result.total
+  }
+
+  // Each hit shows the score that it was ranked by.
+  claim every i, hit in result.hits { identical(hit.score, @ranking.hits[offset + i].score) }
+
+  // **Highlights.** Each hit has an excerpt, from the document that has its id.
+  claim if @index.is_valid() {
+    every hit in result.hits { @is_excerpt_right(hit) }
+  }
+
   (hits, next) = @ranking.page(offset, size)
   Page { total: @total(), hits: hits.map(hit => @show(hit)), next }
 }
 
+spec fn Search.is_excerpt_right(self, hit: ShownHit) -> Bool {
+  @index.named(hit.id) is some(document)
+    and hit.excerpt is some(shown)
+    and any field in document.fields { excerpt.is_faithful(shown, field, @sought) }
+}
+
 fn Search.show(self, hit: Hit) -> ShownHit {
+  claim result.id == id_of(@index, hit.number) and identical(result.score, hit.score)
+  claim if @index.is_valid() and @ranking.has(hit.number) { @is_excerpt_right(result) }
+
   Document { id, fields } = @index.document(hit.number)
   ShownHit { id, score: hit.score, excerpt: excerpt.best(fields, @sought) }
 }
