@@ -5,6 +5,7 @@ import json { Json }
 import tasks
 import server/config
 import server/rules
+import server/saved_state
 import ./batch { Batch, Edit }
 import ./document { Document, Id }
 import ./index { database, Index }
@@ -25,11 +26,16 @@ pub type Session {
   view: View? = none,
   search: Search? = none,
 }
+  // A search never outlives the view that it was made in.
+  claim if @search is some(search) { @view is some(view) and search.is_of(view) }
 
 pub fn Session.new() -> Session { Session {} }
 
 // Carries out one line, and returns the reply.
 pub fn Session.respond(edit self, line: [u8]) -> Text fails Refusal {
+  // **Transactions.** After any refusal, there's no transaction left that could be committed.
+  claim if fails { @transaction is not :open(_) }
+
   @run(protocol.parse(line)) catch refusal {
     if @transaction is :open(_) { @transaction = :spoiled }
     fail refusal
@@ -37,6 +43,17 @@ pub fn Session.respond(edit self, line: [u8]) -> Text fails Refusal {
 }
 
 fn Session.run(edit self, take request: Request) -> Text fails Refusal {
+  // **Stability.** Only OPEN and CLOSE change the view, and only they and SEARCH change the search.
+  claim if old request is not (:open | :close) { identical(@view, old @view) }
+  claim if old request is not (:open | :close | :search(_)) { identical(@search, old @search) }
+
+  // Only COMMIT saves, and it saves the batch of a transaction that's still open.
+  claim before save(batch) {
+    old request is :commit and old @transaction is :open(staged) and identical(batch, staged)
+  }
+
+  claim never uses saved_state.Store except [save, Session.open]
+
   match take request {
     :begin => @begin()
     :put(document) => @put(document)
@@ -137,6 +154,13 @@ fn Session.open(edit self) -> Text {
 }
 
 fn Session.start_search(edit self, text: Str) -> Text {
+  claim if succeeds {
+    @search is some(search)
+      and any query.parse(asked) returned parsed { asked == text and search.answers(parsed) }
+  }
+
+  claim if fails { @search is none }
+
   // If this is refused, a PAGE that was sent right behind it mustn't show the last search's hits.
   @search = none
 
@@ -149,6 +173,10 @@ fn Session.start_search(edit self, text: Str) -> Text {
 }
 
 fn Session.page(self, offset: Size, size: PageSize) -> Text {
+  claim if succeeds {
+    @search is some(search) and result == ok(search.page(offset, size))
+  }
+
   search = @search else fail Refusal.no_search
   compute(() => ok(search.page(offset, size)))
 }

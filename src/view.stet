@@ -26,6 +26,8 @@ pub data ShownHit is Json { id: Id, score: F64, excerpt: Excerpt? }
 
 pub fn View.new(take index: Frozen<Index>) -> View { View { index } }
 
+pub spec fn Search.is_of(self, view: View) -> Bool { identical(@index, view.index) }
+
 pub fn View.get(self, id: Id) -> Document? uses nothing { @index.find(id) }
 
 // The ids of all of a search's hits, best first.
@@ -35,24 +37,23 @@ spec fn id_of(index: Index, number: Number) -> Text {
   if index.at(number) is some(document) { document.id } else { "" }
 }
 
+// **Paging.** The hits are the ids of the matching documents, once each, and what's highlighted is
+// what the query seeks.
+pub spec fn Search.answers(self, query: Query) -> Bool {
+  @sought.size == query.sought.size
+    and (every i, term in query.sought { @sought[i].phrase == term.phrase })
+    and if @index.is_valid() {
+      (every id: Id {
+        @ids().has(id) == (@index.named(id) is some(document) and query.matches(document))
+      })
+        and every j, id in @ids() {
+          every i in 0..j { @ids()[i] != id }
+        }
+    }
+}
+
 pub fn View.search(self, query: Query) -> Search uses nothing {
-  // **Paging.** The hits are the ids of the view's matching documents, once each.
-  claim if @index.is_valid() {
-    every id: Id {
-      result.ids().has(id) == (@index.named(id) is some(document) and query.matches(document))
-    }
-  }
-
-  claim if @index.is_valid() {
-    every j, id in result.ids() {
-      every i in 0..j { result.ids()[i] != id }
-    }
-  }
-
-  // Its pages will show this view's documents, and highlight this query's terms.
-  claim identical(result.index, @index)
-  claim result.sought.size == query.sought.size
-    and every i, term in query.sought { result.sought[i].phrase == term.phrase }
+  claim result.is_of(self) and result.answers(query)
 
   sought = query.sought.map(term => {
     Sought { phrase: term.phrase, weight: ranking.weight(@index, term.phrase) }
