@@ -88,6 +88,26 @@ test "a commit on a full disk is refused, and works once there's room" {
   })
 }
 
+test "once a sync has failed, commits aren't saved until the disk works, and reading goes on" {
+  with_server(() => {
+    _ = commit("writer", [fox])
+    set_disk_fault(:error)
+    expect commit("writer", []) == Refusal.maybe_saved.reply()
+    expect commit("writer", ["DELETE fox", wolf]) == Refusal.not_saved.reply()
+    expect send("writer", "COMMIT") == Refusal.no_transaction.reply()
+    expect send("during", "OPEN") == `OK {"version":1,"documents":1}`
+    expect search("during", "fox wolf") == ["fox"]
+
+    set_disk_fault(:ok)
+    wait(5s)
+    expect commit("writer", [put("cub", "wolf cub")]) == `OK {"version":2,"documents":2}`
+    power_loss()
+    start([])
+    expect send("after", "OPEN") == `OK {"version":2,"documents":2}`
+    expect search("after", "fox wolf") == ["fox", "cub"]
+  })
+}
+
 test "commits that arrive together are saved one after another" {
   with_server(() => {
     replies = simulate(only: [], () => {

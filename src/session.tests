@@ -1,0 +1,74 @@
+// Work takes no time on a simulated clock, so these tests interrupt a request by giving it none.
+// test/interrupted.py reaches the real limit.
+import system { FakeDisk }
+
+with Fs, Disk, FileInfo, FileControl = FakeDisk.new()
+
+fn open_store() -> saved_state.OpenStore<Index> { database.open_in("data", saved_state.Options {}) }
+
+// Returns the reply to the last line.
+fn Session.ask(edit self, lines: [Str]) -> Text {
+  var reply = ""
+  for line in lines {
+    reply = @respond(line) catch refusal { refusal.reply() }
+  }
+
+  reply
+}
+
+fn Session.ask_with_no_time(edit self, line: Str) -> Text {
+  tasks.limit_waits(0s, () => @ask([line]))
+}
+
+const fox = `PUT fox {"body":"red fox"}`
+const cub = `PUT cub {"body":"fox cub"}`
+
+// Returns a session that has searched a view of one fox. Another session has since replaced it.
+fn stale_reader() -> Session {
+  var reader = Session(), writer = Session()
+  expect reader.ask(["BEGIN", fox, "COMMIT", "OPEN", "SEARCH fox"]) == `OK {"total":1}`
+  expect writer.ask(["BEGIN", "DELETE fox", cub, "COMMIT"]) == `OK {"version":2,"documents":1}`
+  reader
+}
+
+test "an interrupted SEARCH ends the last search, and keeps the view"
+    with saved_state.Store = open_store() {
+  var reader = stale_reader()
+  before = reader.ask(["PAGE 0 10"])
+  expect before.contains(`"id":"fox"`)
+
+  expect reader.ask_with_no_time("SEARCH red") == Refusal.interrupted.reply()
+  expect reader.ask(["PAGE 0 10"]) == Refusal.no_search.reply()
+  expect reader.ask(["GET fox"]) == `OK {"body":"red fox"}`
+  expect reader.ask(["SEARCH fox", "PAGE 0 10"]) == before
+}
+
+test "an interrupted PAGE can be asked for again" with saved_state.Store = open_store() {
+  var reader = stale_reader()
+  before = reader.ask(["PAGE 0 10"])
+  expect before.contains(`"id":"fox"`)
+
+  expect reader.ask_with_no_time("PAGE 0 10") == Refusal.interrupted.reply()
+  expect reader.ask(["PAGE 0 10"]) == before
+}
+
+test "any interrupted request spoils a transaction, but not the next one"
+    with saved_state.Store = open_store() {
+  var session = stale_reader()
+  expect session.ask(["BEGIN", "DELETE cub"]) == "OK"
+  expect session.ask_with_no_time(each(fox, "SEARCH fox", "PAGE 0 10"))
+    == Refusal.interrupted.reply()
+  expect session.ask([fox]) == Refusal.spoiled.reply()
+  expect session.ask(["COMMIT"]) == Refusal.spoiled.reply()
+  expect session.ask(["OPEN"]) == `OK {"version":2,"documents":1}`
+  expect session.ask(["BEGIN", fox, "COMMIT"]) == `OK {"version":3,"documents":2}`
+}
+
+test "a COMMIT that has no time saves nothing, and ends its transaction"
+    with saved_state.Store = open_store() {
+  var session = Session()
+  expect session.ask(["BEGIN", fox]) == "OK"
+  expect session.ask_with_no_time("COMMIT") == Refusal.not_saved.reply()
+  expect session.ask(["COMMIT"]) == Refusal.no_transaction.reply()
+  expect session.ask(["BEGIN", cub, "COMMIT"]) == `OK {"version":1,"documents":1}`
+}
