@@ -6,49 +6,56 @@ import ./helpers { apply, put }
 import ./query { Role }
 import ./words { Span }
 
-// With so few words and ids, phrases often match, and documents are often replaced.
-table Lexeme | plain: Str | fancy: Str {
-  fox        | "fox"      | "ＦＯＸ"
-  street     | "strasse"  | "Straße"
-  cafe       | "café"     | "CAFE\u{301}"
+// A sign belongs to a script without spaces. `long` doesn't fit in an excerpt, and its key is a
+// hash.
+table Lexeme | plain: Str | fancy: Str    | is_sign: Bool | repeats: Size {
+  fox        | "fox"      | "ＦＯＸ"      | false         | 1
+  street     | "strasse"  | "Straße"      | false         | 1
+  cafe       | "café"     | "CAFE\u{301}" | false         | 1
+  gold       | "金"       | "\u{f90a}"    | true          | 1
+  ga         | "ガ"       | "ｶﾞ"          | true          | 1
+  long       | "x"        | "X"           | false         | 201
 }
 
-type Gap = space | emoji | long
+fn Lexeme.spelled(self, is_fancy: Bool) -> Text {
+  (if is_fancy { @fancy } else { @plain }).repeat(@repeats)
+}
+
+// Returns the least that keeps two words apart. Beside a sign, that's nothing.
+fn joint(before: Lexeme, after: Lexeme?) -> Str {
+  if after is some(next) and not before.is_sign and not next.is_sign { "-" } else { "" }
+}
+
+type Gap = space | emoji | long | joint
+type Quoting = straight | curly | bare
 type Name = a | b | c | d | e
 
 data Token { lexeme: Lexeme, is_fancy: Bool, gap: Gap }
-data ModelDocument { name: Name, fields: List<List<Token>> }
-data ModelTerm { role: Role, first: Lexeme, second: Lexeme?, third: Lexeme? }
-type Step = put(ModelDocument) | delete(Name) | commit
+data ModelField { text: Text = "", lexemes: List<Lexeme> = [], spans: List<Span> = [] }
+data ModelDocument { name: Name, fields: List<ModelField> }
+data ModelTerm { role: Role, phrase: List<Lexeme>, quoting: Quoting }
 
-fn Token.word(self) -> Str {
-  if @is_fancy { @lexeme.fancy } else { @lexeme.plain }
+fn field_of(tokens: [Token]) -> ModelField {
+  var field = ModelField {}
+  for at, token in tokens {
+    start = field.text.char_count()
+    field.text.add(token.lexeme.spelled(token.is_fancy))
+    field.lexemes.push(token.lexeme)
+    field.spans.push(Span { start, end: field.text.char_count() })
+    field.text.add(match token.gap {
+      :space => " "
+      :emoji => "🦊—"
+      :long => ".".repeat(90)
+      :joint => joint(token.lexeme, tokens.get(at + 1)?.lexeme)
+    })
+  }
+
+  field
 }
 
-fn text_of(tokens: [Token]) -> Text {
-  tokens
-    .map(
-      token => token.word() + match token.gap {
-        :space => " "
-        :emoji => "🦊—"
-        :long => ".".repeat(90)
-      }
-    )
-    .join("")
-}
+fn ModelDocument.put(self) -> Edit { put(@name.name, @fields.map(field => field.text[..])) }
 
-fn span_of(tokens: [Token], at: Size) -> Span {
-  start = text_of(tokens[..at]).char_count()
-  Span { start, end: start + tokens[at].word().char_count() }
-}
-
-fn ModelTerm.phrase(self) -> List<Lexeme> {
-  var phrase: List<Lexeme> = [@first]
-  if @second is some(lexeme) { phrase.push(lexeme) }
-  if @third is some(lexeme) { phrase.push(lexeme) }
-  phrase
-}
-
+// Without quotes, a phrase is typed as `e-mail` and `東京` are.
 fn ModelTerm.typed(self) -> Text {
   sign = match @role {
     :optional => ""
@@ -56,31 +63,42 @@ fn ModelTerm.typed(self) -> Text {
     :excluded => "-"
   }
 
-  "{sign}\"{@phrase().map(lexeme => lexeme.plain).join(" ")}\""
+  spaced = @phrase.map(lexeme => lexeme.spelled(false)).join(" ")
+  joined = List.filled_by(@phrase.size, i => {
+    @phrase[i].spelled(true) + joint(@phrase[i], @phrase.get(i + 1))
+  })
+
+  match @quoting {
+    :straight => "{sign}\"{spaced}\""
+    :curly => "{sign}“{spaced}”"
+    :bare => "{sign}{joined.join("")}"
+  }
 }
 
-fn starts_of(tokens: [Token], phrase: [Lexeme]) -> List<Size> {
-  lexemes = tokens.map(token => token.lexeme)
-  var starts = List<Size>()
-  for at in 0..lexemes.size {
-    if lexemes[at..].first_items(phrase.size) == phrase { starts.push(at) }
+// Returns the characters that each match of a phrase covers.
+fn ModelField.matches_of(self, phrase: [Lexeme]) -> List<Span> {
+  var matches = List<Span>()
+  for at in 0..@lexemes.size {
+    if @lexemes[at..].first_items(phrase.size) == phrase {
+      matches.push(Span { start: @spans[at].start, end: @spans[at + phrase.size - 1].end })
+    }
   }
 
-  starts
+  matches
 }
 
 fn ModelDocument.count(self, phrase: [Lexeme]) -> Int {
-  @fields.sum(tokens => starts_of(tokens, phrase).size)
+  @fields.sum(field => field.matches_of(phrase).size)
 }
 
-fn ModelDocument.length(self) -> Int { @fields.sum(tokens => tokens.size) }
+fn ModelDocument.length(self) -> Int { @fields.sum(field => field.lexemes.size) }
 
 fn ModelDocument.matches(self, terms: [ModelTerm]) -> Bool {
-  terms.any(term => term.role is not :excluded and @count(term.phrase()) > 0)
+  terms.any(term => term.role is not :excluded and @count(term.phrase) > 0)
     and terms.all(term => match term.role {
       :optional => true
-      :required => @count(term.phrase()) > 0
-      :excluded => @count(term.phrase()) == 0
+      :required => @count(term.phrase) > 0
+      :excluded => @count(term.phrase) == 0
     })
 }
 
@@ -108,15 +126,16 @@ fn Model.score(self, document: ModelDocument) -> F64 {
   score
 }
 
-// Returns the weight of the different phrases that are wholly between two offsets.
-fn Model.weight_between(self, tokens: [Token], start: Int, end: Int) -> F64 {
+// Returns the weight of the different phrases that are wholly between two offsets, or that begin at
+// the first and are too long for any excerpt.
+fn Model.weight_between(self, field: ModelField, start: Int, end: Int) -> F64 {
   var weight = 0.0
   for phrase in @sought {
-    is_inside = starts_of(tokens, phrase).any(at => {
-      span_of(tokens, at).start >= start and span_of(tokens, at + phrase.size - 1).end <= end
+    is_shown = field.matches_of(phrase).any(span => {
+      (start <= span.start and span.end <= end) or (span.start == start and span.end > start + 200)
     })
 
-    if is_inside { weight += @weight(phrase) }
+    if is_shown { weight += @weight(phrase) }
   }
 
   weight
@@ -125,28 +144,25 @@ fn Model.weight_between(self, tokens: [Token], start: Int, end: Int) -> F64 {
 const rounding = 1e-9
 
 fn Model.check_excerpt(self, document: ModelDocument, shown: Excerpt) {
-  tokens = document.fields[shown.field.trim_prefix("f").to_int() else panic("fields are numbered")]
-  expect shown.text.char_list() == text_of(tokens).char_list()[shown.start..shown.end]
+  field = document.fields[shown.field.trim_prefix("f").to_int() else panic("fields are numbered")]
+  expect shown.text.char_list() == field.text.char_list()[shown.start..shown.end]
   expect shown.end - shown.start <= 200
+    or field.spans.has(Span { start: shown.start, end: shown.end })
 
-  var marked = List<Span>()
-  for at in 0..tokens.size {
-    span = span_of(tokens, at)
-    is_matched = @sought.any(phrase => {
-      starts_of(tokens, phrase).any(start => start <= at < start + phrase.size)
-    })
-
-    if is_matched and span.end > shown.start and span.start < shown.end { marked.push(span) }
-  }
+  matches = @sought.flat_map(phrase => field.matches_of(phrase))
+  marked = field.spans.filter(word => {
+    word.end > shown.start
+      and word.start < shown.end
+      and matches.any(span => span.start <= word.start and word.end <= span.end)
+  })
 
   expect shown.highlights == marked and not marked.is_empty()
 
   // No other 200 characters of the document have more weight.
-  weight = @weight_between(tokens, shown.start, shown.end)
+  weight = @weight_between(field, shown.start, shown.end)
   for other in document.fields {
-    for at in 0..other.size {
-      start = span_of(other, at).start
-      expect @weight_between(other, start, start + 200) <= weight + rounding
+    for word in other.spans {
+      expect @weight_between(other, word.start, word.start + 200) <= weight + rounding
     }
   }
 }
@@ -163,7 +179,7 @@ fn all_hits(search: Search, size: PageSize) -> List<ShownHit> {
 fn check_search(view: View, documents: List<ModelDocument>, terms: [ModelTerm]) {
   var model = Model { documents, sought: [] }
   for term in terms {
-    if term.role is not :excluded { model.sought.push_unique(term.phrase()) }
+    if term.role is not :excluded { model.sought.push_unique(term.phrase) }
   }
 
   search = view.search(query.parse(terms.map(term => term.typed()).join(" ")))
@@ -183,14 +199,36 @@ fn check_search(view: View, documents: List<ModelDocument>, terms: [ModelTerm]) 
   expect order.is_sorted()
 }
 
-test "searches agree with the model" (steps: List<Step>, terms: List<ModelTerm>) {
+// ## Generated commits
+
+// Each run uses just three words. With so few words and ids, phrases often match, and documents are
+// often replaced.
+type Vocabulary = [Lexeme; 3]
+type Pick = one | two | three
+
+data DrawnToken { pick: Pick, is_fancy: Bool, gap: Gap }
+data DrawnTerm { role: Role, first: Pick, second: Pick?, third: Pick?, quoting: Quoting }
+type Step = put(Name, List<List<DrawnToken>>) | delete(Name) | commit
+
+fn DrawnToken.token(self, vocabulary: Vocabulary) -> Token {
+  Token { lexeme: vocabulary[Int(@pick)], is_fancy: @is_fancy, gap: @gap }
+}
+
+fn DrawnTerm.term(self, vocabulary: Vocabulary) -> ModelTerm {
+  phrase = [some(@first), @second, @third].filter_map(pick => pick.map(it => vocabulary[Int(it)]))
+  ModelTerm { role: @role, phrase, quoting: @quoting }
+}
+
+test "searches agree with the model" (steps: List<Step>, drawn_terms: List<DrawnTerm>) {
+  vocabulary: Vocabulary = each([:fox, :street, :cafe], [:gold, :ga, :fox], [:long, :cafe, :ga])
   var index = Index(), edits = List<Edit>(), documents = List<ModelDocument>()
   for step in steps {
     match step {
-      :put(document) => {
-        texts = document.fields.map(tokens => text_of(tokens))
-        edits.push(put(document.name.name, texts.map(text => text[..])))
-        documents.retain(other => other.name != document.name)
+      :put(name, drawn) => {
+        fields = drawn.map(tokens => field_of(tokens.map(it => it.token(vocabulary))))
+        document = ModelDocument { name, fields }
+        edits.push(document.put())
+        documents.retain(other => other.name != name)
         documents.push(document)
       }
       :delete(name) => {
@@ -205,26 +243,56 @@ test "searches agree with the model" (steps: List<Step>, terms: List<ModelTerm>)
   view = View(Frozen.of(index))
 
   // A long query of so few words would nearly always contradict itself.
+  terms = drawn_terms.map(it => it.term(vocabulary))
   for chunk in terms.chunks(each(1, 3)) {
     if chunk.any(term => term.role is not :excluded) { check_search(view, documents, chunk) }
   }
 }
 
-// Generated fields are seldom long enough to have several passages to choose from.
-test "excerpts of long fields agree with the model" (seed: u16, first: Lexeme, second: Lexeme) {
-  var rng = random.new(seed)
-  fields = List.filled_by(2, _ => List.filled_by(12, _ => Token {
-    lexeme: Lexeme.all[rng.below(3)],
+// ## Long fields
+
+fn optional(phrase: [Lexeme], quoting: Quoting = :straight) -> ModelTerm {
+  ModelTerm { role: :optional, phrase: copy phrase, quoting }
+}
+
+// Lexemes and gaps that are listed more often are drawn more often.
+fn random_field(edit rng: random.Rng, size: Size, lexemes: [Lexeme], gaps: [Gap]) -> ModelField {
+  field_of(List.filled_by(size, _ => Token {
+    lexeme: lexemes[rng.below(lexemes.size)],
     is_fancy: rng.below(2) == 0,
-    gap: if rng.below(4) == 0 { :emoji } else { :long },
+    gap: gaps[rng.below(gaps.size)],
   }))
+}
 
-  index = helpers.index_of([put("a", [text_of(fields[0]), text_of(fields[1])])])
+fn check_one_document(fields: List<ModelField>, terms: [ModelTerm]) {
+  document = ModelDocument { name: :a, fields }
+  check_search(View(Frozen.of(helpers.index_of([document.put()]))), [document], terms)
+}
 
-  var terms = Lexeme.all.map(lexeme => {
-    ModelTerm { role: :optional, first: lexeme, second: none, third: none }
-  })
+// Generated fields are seldom long enough to have several passages to choose from.
+test "excerpts of long fields agree with the model" (seed: u16, first: Pick, second: Pick) {
+  vocabulary: Vocabulary = each([:fox, :street, :cafe], [:gold, :ga, :long])
+  var rng = random.new(seed)
+  fields =
+    List.filled_by(2, _ => random_field(edit rng, 12, vocabulary, [:emoji, :long, :long, :long]))
 
-  terms.push(ModelTerm { role: :optional, first, second, third: none })
-  check_search(View(Frozen.of(index)), [ModelDocument { name: :a, fields }], terms)
+  var terms = vocabulary.map(lexeme => optional([lexeme]))
+  terms.push(optional([vocabulary[Int(first)], vocabulary[Int(second)]]))
+  check_one_document(fields, terms)
+}
+
+// The phrases are cut from the document, since one of so many words would never match by chance.
+test "phrases of more words than an excerpt holds agree with the model" (
+  seed: u16,
+  quoting: Quoting,
+) {
+  var rng = random.new(seed)
+  lexemes: List<Lexeme> = [:fox, :street, :street, :cafe, :gold, :ga]
+  fields = List.filled_by(2, _ => random_field(edit rng, 70, lexemes, [:space, :emoji, :joint]))
+
+  // It may begin in one field and end in the next, and then it mustn't match.
+  all = fields[0].lexemes + fields[1].lexemes
+  terms =
+    [each(35, 60), 4].map(size => optional(all[rng.below(all.size - size + 1)..][..size], quoting))
+  check_one_document(fields, terms)
 }
