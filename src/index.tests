@@ -1,4 +1,5 @@
-import ./helpers { apply, index_of, put }
+import ./helpers { apply, fields_of, index_of, put }
+import ./view { View }
 
 test "each word is indexed with its field and position" {
   index = index_of([put("a", ["Red fox", "the fox, the FOX"])])
@@ -20,6 +21,22 @@ test "replacing or deleting a document leaves none of its words behind" {
 
   apply(edit index, [:delete("a")])
   expect index.postings.size() == 0 and index.total_length == 0 and index.find("a") is none
+}
+
+// The proofs don't cover such an index, since its postings don't agree with its text.
+test "a document that an older build split differently is found by its old words until it's put" {
+  var index = index_of([put("a", ["red fox"])])
+  _ = index.entries.update(0, (edit entry) => entry.document.fields = fields_of(["redfox"]))
+  hits = View(Frozen.of(copy index)).search(query.parse("fox")).page(0, 10).hits
+  expect hits.size == 1 and hits[0].id == "a" and hits[0].excerpt is none
+
+  apply(edit index, [put("a", ["redfox"])])
+  expect index.postings.all().keys() == [("redfox", 1)] and index.total_length == 1
+}
+
+test "removing a document that has no words leaves the others alone" {
+  index = index_of([put("a", ["fox"]), put("blank", ["..."]), :delete("blank")])
+  expect index.postings.all().keys() == [("fox", 0)] and index.document_count() == 1
 }
 
 test "a commit may remove 250,000 words" {
