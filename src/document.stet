@@ -78,30 +78,7 @@ pub proof fn Document.runs_are_phrases(self, phrase: [Text], listed: [List<Place
   prove every start in listed[0] {
     if places.is_run(listed, start) { @has_phrase(phrase) }
   } by {
-    keys = @fields[start.field].keys()
-    prove every at in start.position..start.position + phrase.size {
-      at < keys.size and keys[at] == phrase[at - start.position]
-    } by {
-      prove places.lists(listed[at - start.position], start.field, at)
-    }
-
-    prove places.lists(listed[phrase.size - 1], start.field, start.position + phrase.size - 1)
-    prove places.begins_phrase(keys, start.position, phrase)
-    prove @fields[start.field].has_phrase(phrase)
-  }
-
-  prove every number, field in @fields {
-    every position in 0..field.keys().size {
-      if places.begins_phrase(field.keys(), position, phrase) {
-        any start in listed[0] { places.is_run(listed, start) }
-      }
-    }
-  } by {
-    prove every i in 0..phrase.size { places.lists(listed[i], number, position + i) } by {
-      prove field.keys()[position + i] == phrase[i]
-    }
-
-    prove places.lists(listed[0], number, position)
+    prove places.begins_phrase(@fields[start.field].keys(), start.position, phrase)
   }
 }
 

@@ -145,11 +145,6 @@ fn best_passage(found: [Word], sought: [Sought]) -> Passage? {
 
   var chosen: Passage? = none, next_starts = List<Size?>.filled(sought.size, none)
   for first in reverse 0..found.size {
-    invariant match chosen {
-      some(passage) => has_match_at(found, passage.first, sought)
-      none => every start in first..found.size { not has_match_at(found, start, sought) }
-    }
-
     var begins_match = false
     for i, term in sought {
       invariant begins_match

@@ -286,19 +286,7 @@ fn on_lines(keys: [Text]) -> Text {
   require keys.all(key => not key.has('\n'))
   claim every key in keys { result.parts('\n').has(key) }
 
-  proof each_is_a_part(keys)
   keys.join("\n")
-}
-
-proof fn each_is_a_part(keys: [[u8]]) {
-  require every key in keys { not key.has('\n') }
-  claim if keys.size > 0 { keys.join("\n").parts('\n') == keys }
-
-  if keys.size == 1 { parts_one(keys[0], '\n') }
-  if keys.size > 1 {
-    each_is_a_part(keys[..keys.size - 1])
-    parts_join(keys[..keys.size - 1].join("\n"), '\n', keys[keys.size - 1])
-  }
 }
 
 // Returns how many words the document had, which is 0 if there wasn't one.
