@@ -148,7 +148,14 @@ fn end_of_word(chars: [Char], start: Size) -> Size {
   end
 }
 
-pub fn keys_of(text: Str) -> List<Text> { split(text.char_list()).map(word => word.key) }
+pub fn keys_of(text: Str) -> List<Text> {
+  // The claims about matching are in terms of this, so it mustn't be free to leave a word out.
+  spec chars = text.char_list()
+  claim result.size == split(chars).size
+    and every i, word in split(chars) { result[i] == key_of(chars[word.span.start..word.span.end]) }
+
+  split(text.char_list()).map(word => word.key)
+}
 
 // A key ignores case, and how a character was encoded. It keeps accents.
 pub fn key_of(chars: [Char]) -> Text {
