@@ -42,14 +42,35 @@ pub fn Session.respond(edit self, line: [u8]) -> Text fails Refusal {
   }
 }
 
+// The edit that was added to an open transaction, if that's all that happened to it.
+spec fn staged(before: Transaction, after: Transaction) -> Edit? {
+  :open(was) = before else return none
+  :open(now) = after else return none
+  last = now.edits.last() else return none
+  if identical(now.edits, was.edits + [last]) { last } else { none }
+}
+
 fn Session.run(edit self, take request: Request) -> Text fails Refusal {
   // **Stability.** Only OPEN and CLOSE change the view, and only they and SEARCH change the search.
   claim if old request is not (:open | :close) { identical(@view, old @view) }
   claim if old request is not (:open | :close | :search(_)) { identical(@search, old @search) }
 
+  // **Transactions.** An edit that's accepted joins the transaction, and a read leaves that alone.
+  claim if succeeds {
+    match old request {
+      :put(document) =>
+        staged(old @transaction, @transaction) is some(:put(it)) and it.document == document
+      :delete(id) => staged(old @transaction, @transaction) is some(:delete(it)) and it == id
+      :begin => @transaction is :open(batch) and batch.edits.is_empty()
+      :commit | :abort => @transaction is :not_begun
+      :open | :search(_) | :page(_, _) | :get(_) | :close =>
+        identical(@transaction, old @transaction)
+    }
+  }
+
   // Only COMMIT saves, and it saves the batch of a transaction that's still open.
   claim before save(batch) {
-    old request is :commit and old @transaction is :open(staged) and identical(batch, staged)
+    old request is :commit and old @transaction is :open(pending) and identical(batch, pending)
   }
 
   claim never uses saved_state.Store except [save, Session.open]
@@ -122,6 +143,10 @@ fn Session.abort(edit self) -> Text {
 
 // Returns once the whole batch is on disk.
 fn save(batch: Batch) -> Summary fails Refusal {
+  claim if succeeds {
+    any Index.apply(_, applied) returned _ { identical(applied, batch) }
+  }
+
   database.change(rules.no_caller(), (index, _) => {
     index.apply(batch)
     summary_of(index)
