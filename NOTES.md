@@ -14,6 +14,7 @@ SPEC.md is a short brief, so these were decided without the owner.
 4. Every highlight marks the exact characters of a matched word in the text that I sent.
 5. My transaction is saved whole or not at all, and once it's confirmed, it survives a crash.
 6. A rare word counts for more than a common one, by the frequencies in my view.
+7. After every commit, the index agrees with the documents: their ids, their words' places and frequencies, and their total length.
 
 ## Other rules
 **Words**
@@ -29,7 +30,7 @@ SPEC.md is a short brief, so these were decided without the owner.
 
 **Excerpts**
 - Of passages that weigh the same, the earliest is shown. A word of a phrase is highlighted only where the whole phrase matched.
-- A phrase that's longer than an excerpt is cut between words, but a matched word of over 200 characters is shown whole.
+- A phrase that's longer than an excerpt is cut between words, and still counts at its full weight. A matched word of over 200 characters is shown whole.
 - If an upgrade changes how words are split, put the documents again. Until then they're found by their old words, and such a hit may have no `excerpt`.
 
 **Transactions and views**
@@ -38,4 +39,6 @@ SPEC.md is a short brief, so these were decided without the owner.
 - A document with a repeated field name, or half a surrogate pair, is refused.
 - A view doesn't see its own connection's later commits either.
 - OPEN, CLOSE and a refused SEARCH each end the current search. A page past the end is empty.
+- `ERR interrupted` leaves the view as it was, and an interrupted PAGE can be asked for again.
+- After the disk fails to sync, commits get `ERR not_saved` until it works again, while reading goes on.
 - A view never expires while its connection is in use, and it keeps replaced and deleted documents in memory. When memory is short, PUT and COMMIT get `ERR full`, while reading and deleting go on.

@@ -68,10 +68,20 @@ The index is kept in memory, up to the limit in `STET_MEMORY`. On four cores, 10
 
 ## How sure it is
 **Proved**
-- A ranking never has a document twice, and sorting it neither loses a match nor adds one. Each page carries on where the last one ended, until all the hits have been given. Which documents match, their order, and turning a hit into its id are only tested.
-- A document's words are listed at exactly their fields and positions. Given those lists, a phrase is found exactly where its words follow one another in one field. Storing and fetching the lists is only tested.
-- An excerpt is its field's own text, and each highlight covers exactly one whole word in it that the query seeks. That the word is part of a whole phrase match, that no match goes unmarked, and that the excerpt is the best are only tested. So is which characters count as letters, and which spellings as the same word.
+- **The index.** It starts out agreeing with the documents, and every commit keeps it so. Each id leads to one document, each word is listed at exactly its fields and positions, and the words' frequencies and the total length are right.
+- **Paging.** A search's hits are the ids of exactly the view's matching documents, once each. No hit comes before one with a higher score, and ties keep the order of the documents' numbers. Each page has the next of those ids, and says where the rest begin. The scores themselves, including that a rare word counts for more, are only tested. So is reading the query's text as terms, and that the numbers follow the order of the PUTs.
+- **Phrases.** A document has a phrase exactly when its words follow one another in the text of one field. How many times it's there, which affects the score, is only tested.
+- **Highlights.** Every hit has an excerpt, which is one of its document's fields' own text. It cuts no word in two, and is over 200 characters only if it's a single word. Its highlights are exactly the words in it that belong to a whole match, once each and in order, and there's at least one. Each covers a whole word, and never the `ox` of `fox`. That the excerpt is the best one is only tested.
+- **Views.** Only OPEN and CLOSE change a connection's view, and its search is always of that view. That the snapshot behind a view doesn't change is the store library's promise, and is tested here.
+- **Transactions.** Each accepted edit joins the transaction, only COMMIT saves it, and a transaction in which a request was refused can't be saved. Applying it leaves each id as its last edit says, and changes no other document. That a commit is all or nothing on disk, and survives a crash, is the store's promise, and is tested here.
 
-**Checked by the compiler:** the code that searches and pages can read only the snapshot that it was given. That the snapshot doesn't change is the store library's promise, and is tested here.
+**Where the proofs stop**
+- They're about the answers that are given. That a valid request gets one, and isn't refused or ended by a panic, is only tested. So is reading a line as a command, passing its arguments on, and writing the reply as JSON.
+- Which characters count as letters, and which spellings as the same word, are only tested.
+- They take the store's word for what its tables do. They also suppose that the saved documents were indexed by a build that splits words as this one does, which nothing checks at startup.
 
-**Tested:** matches, scores, order and excerpts are compared with a slow model on generated documents. Commits are tried under simulated crashes, power failures and full disks. The scripts in test/ page through the built server while other clients rewrite it, send it the largest requests, and fill its memory.
+**Checked on every commit:** there are as many documents as ids, and no word's key has a line break, which would keep it from being removed.
+
+**Checked by the compiler:** the code that searches and pages can read only the snapshot that it was given, and only OPEN and COMMIT reach the store.
+
+**Tested:** matches, scores, order and excerpts are compared with a slow model on generated documents. It draws scripts with and without spaces, quoted and unquoted phrases, and words and phrases that are longer than an excerpt. Commits are tried under simulated crashes, power failures, failed syncs and full disks, and each request that can be interrupted is. The scripts in test/ page through the built server while other clients rewrite it, send it the largest requests, fill its memory, and run a search into its time limit.
