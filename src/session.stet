@@ -73,6 +73,7 @@ fn Session.run(edit self, take request: Request) -> Text fails Refusal {
     old request is :commit and old @transaction is :open(pending) and identical(batch, pending)
   }
 
+  claim if succeeds and old request is :commit { save returned _ }
   claim never uses saved_state.Store except [save, Session.open]
 
   match take request {
