@@ -247,6 +247,18 @@ test "a line that isn't a command closes the connection, and the lines after it 
   })
 }
 
+test "a commit is confirmed once it's saved, however long the next request takes" {
+  with_server(() => {
+    set_disk_fault(:slow(2s))
+    requests = "BEGIN\n{fox}\nCOMMIT\nBEGIN\n{wolf}\nCOMMIT\n"
+    replies =
+      write_bytes_until("writer", requests, 1m, arrived => { arrived.bytes().contains("version") })
+
+    expect replies.bytes().utf8_lossy().lines()
+      == ["OK", "OK", `OK {"version":1,"documents":1}`, "OK", "OK"]
+  })
+}
+
 test "a session lasts while it's used, and ends after half an hour of silence" {
   with_server(() => {
     _ = send("reader", "OPEN")
