@@ -30,6 +30,7 @@ pub fn handle_connection(edit connection: listener.Connection) {
     }
 
     connection.send("{reply}\n")
+    connection.flush()
   }
 }
 
