@@ -46,6 +46,13 @@ def longest_lines():
     assert client.refusal(put("long000", documents["long00"])) == "line_too_long"
 
 
+def longest_phrase():
+    client = Client()
+    client.commit({"a": {"body": "a " * 250_000}})
+    client.ask("OPEN")
+    assert [hit["id"] for hit in client.hits('"' + "a " * 64 + '"')] == ["a"]
+
+
 def full_memory():
     reader, writer = Client(), Client()
     writer.commit({"first": {"body": "needle"}})
@@ -74,6 +81,7 @@ with server():
     largest_transactions()
     longest_lines()
 
-shutil.rmtree("data")
-with server(STET_MEMORY="128M"):
-    full_memory()
+for scenario in [longest_phrase, full_memory]:
+    shutil.rmtree("data")
+    with server(STET_MEMORY="128M"):
+        scenario()
