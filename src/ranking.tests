@@ -1,3 +1,4 @@
+import tasks
 import ./helpers { index_of, put }
 
 fn ids(index: Index, text: Str) -> Text {
@@ -56,4 +57,16 @@ test "following the offsets gives each hit once, with no empty page at the end" 
   }
 
   expect seen == ranking.hits
+}
+
+// One word's places take at most 160 KB here, so there's room for a few such lists, but not for one
+// for each word of the query.
+test "the memory for ranking doesn't grow with the query" {
+  cycle = each("a ", "a b ", "a a b ")
+  index = index_of([put("dense", [cycle.repeat(20_000 / cycle.size)]), put("other", ["fox"])])
+  phrase = cycle.repeat(2 * each(3, 21, 63) / cycle.size)
+  term = "{each("", "+", "-")}\"{phrase}\" "
+  text = "{term.repeat(each(1, 126 / phrase.size))}fox"
+  found = tasks.isolated(limits: tasks.Limits { memory: 1 << 20 }, () => ids(index, text))
+  expect found.contains("dense") == not term.starts_with("-")
 }
