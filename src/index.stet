@@ -182,25 +182,36 @@ pub fn Index.search(self, phrase: Phrase) -> List<Found> {
   found
 }
 
+// It reads one word's places at a time, since each word of a phrase may have megabytes of them.
 fn Index.count_in(self, number: Number, phrase: Phrase) -> Size {
   claim if @is_valid() { (result > 0) == @has_phrase(number, phrase) }
 
-  var words = List<List<Place>>()
-  for done, key in phrase {
-    invariant words.size == done
-    invariant every i in 0..done {
+  var starts = @postings.get((phrase[0], number))?.places else return 0
+  spec var words: List<List<Place>> = [starts]
+  for offset in 1..phrase.size {
+    invariant words.size == offset
+    invariant every i in 0..offset {
       @postings.row((phrase[i], number)) is some(it) and it.places == words[i]
     }
 
-    posting = @postings.get((key, number)) else return 0
-    words.push(posting.places)
+    invariant every start in starts { words[0].has(start) and places.is_run(words, start) }
+    invariant if @is_valid() {
+      every start in words[0] {
+        if places.is_run(words, start) { starts.has(start) }
+      }
+    }
+
+    posting = @postings.get((phrase[offset], number)) else return 0
+    starts = places.followed_by(starts, offset, posting.places)
+    spec words = words + [posting.places]
   }
 
   proof {
     if @is_valid() and @at(number) is some(document) { document.runs_are_phrases(phrase, words) }
   }
 
-  places.phrase_starts(words).size
+  prove if starts.size > 0 { words[0].has(starts[0]) and places.is_run(words, starts[0]) }
+  starts.size
 }
 
 // ## Writing

@@ -67,29 +67,22 @@ pub spec fn is_run(words: [List<Place>], start: Place) -> Bool {
   every offset, listed in words { lists(listed, start.field, start.position + offset) }
 }
 
-// Given the places of each of a phrase's words, in reading order, returns where the phrase begins.
-pub fn phrase_starts(words: [List<Place>]) -> List<Place> {
-  require words.size >= 1
-
-  // **Phrases.** Each word of a match comes right after the one before, in the same field.
-  claim every start in result { is_run(words, start) }
+// Returns the starts that have one of a word's places `offset` words further on. `listed` is in
+// reading order.
+pub fn followed_by(starts: [Place], offset: Size, listed: [Place]) -> List<Place> {
+  // **Phrases.** The word stands just that far after each start that's kept, in the same field.
+  claim every start in result {
+    starts.has(start) and lists(listed, start.field, start.position + offset)
+  }
 
   // No match is missed.
-  claim if (every listed in words { is_in_order(listed) }) {
-    every start in words[0] {
-      if is_run(words, start) { result.has(start) }
+  claim if is_in_order(listed) {
+    every start in starts {
+      if lists(listed, start.field, start.position + offset) { result.has(start) }
     }
   }
 
-  words[0].filter(start => is_phrase_at(words, start))
-}
-
-fn is_phrase_at(words: [List<Place>], start: Place) -> Bool {
-  for offset in 1..words.size {
-    if not has_place(words[offset], start.field, start.position + offset) { return false }
-  }
-
-  true
+  starts.filter(start => has_place(listed, start.field, start.position + offset))
 }
 
 fn has_place(sorted: [Place], field: Int, position: Int) -> Bool {

@@ -1,6 +1,8 @@
 fn starts_in(fields: [Str], phrase: Str) -> List<(Size, Size)> {
   found = by_key(fields.map(text => text.words().map(word => "{word}")))
-  starts = phrase_starts(phrase.words().map(word => found.get(word) else []))
+  listed: List<List<Place>> = phrase.words().map(word => found.get(word) else [])
+  var starts = listed[0]
+  for offset in 1..listed.size { starts = followed_by(starts, offset, listed[offset]) }
   starts.map(place => (place.field, place.position))
 }
 
