@@ -53,6 +53,17 @@ def longest_phrase():
     assert [hit["id"] for hit in client.hits('"' + "a " * 64 + '"')] == ["a"]
 
 
+def fill_memory(writer, body):
+    """Returns how many batches of ten documents were saved."""
+    try:
+        for count in range(1_000):
+            writer.commit({f"d{count}-{i}": {"body": body} for i in range(10)})
+        raise AssertionError("the memory never filled")
+    except Refused as refused:
+        assert refused.args == ("full",)
+    return count
+
+
 def full_memory():
     reader, writer = Client(), Client()
     writer.commit({"first": {"body": "needle"}})
@@ -60,12 +71,7 @@ def full_memory():
     expected = reader.hits("needle")
 
     body = "needle" + "." * 50_000
-    try:
-        for count in range(1_000):
-            writer.commit({f"d{count}-{i}": {"body": body} for i in range(10)})
-        raise AssertionError("the memory never filled")
-    except Refused as refused:
-        assert refused.args == ("full",)
+    count = fill_memory(writer, body)
 
     # Reading and deleting still work, and deleting makes room.
     assert reader.hits("needle") == expected
@@ -77,11 +83,24 @@ def full_memory():
     assert writer.commit({"last": {"body": body}})["documents"] == 2
 
 
+def search_that_does_not_fit():
+    reader, writer = Client(), Client()
+    writer.commit({"first": {"body": "needle"}})
+    for batch in range(10):
+        writer.commit({f"hay{batch}-{i}": {"body": "hay"} for i in range(10_000)})
+    fill_memory(writer, "." * 50_000)
+
+    reader.ask("OPEN")
+    expected = reader.hits("needle")
+    assert reader.refusal("SEARCH hay") == "full"
+    assert reader.hits("needle") == expected
+
+
 with server():
     largest_transactions()
     longest_lines()
 
-for scenario in [longest_phrase, full_memory]:
+for scenario in [longest_phrase, full_memory, search_that_does_not_fit]:
     shutil.rmtree("data")
     with server(STET_MEMORY="128M"):
         scenario()
