@@ -6,7 +6,7 @@ const max_edits = 10_000
 const max_bytes = 16 << 20
 pub const max_words = 250_000
 
-pub type Edit = put(Analysis) | delete(Id)
+pub type Edit = put(Frozen<Analysis>) | delete(Id)
 
 pub fn Edit.id(self) -> Id {
   match self {

@@ -9,7 +9,7 @@ pub fn fields_of(texts: [Str]) -> List<Field> {
 }
 
 pub fn put(id: Id, texts: [Str]) -> Edit {
-  :put(Document { id, fields: fields_of(texts) }.analyze())
+  :put(Frozen.of(Document { id, fields: fields_of(texts) }.analyze()))
 }
 
 pub fn apply(edit index: Index, edits: [Edit]) {

@@ -24,7 +24,7 @@ type Transaction = not_begun | open(Batch) | spoiled
 pub type Session {
   transaction: Transaction = :not_begun,
   view: View? = none,
-  search: Search? = none,
+  search: Frozen<Search>? = none,
 }
   // A search never outlives the view that it was made in.
   claim if @search is some(search) { @view is some(view) and search.is_of(view) }
@@ -36,7 +36,7 @@ pub fn Session.respond(edit self, line: [u8]) -> Text fails Refusal {
   // **Transactions.** After any refusal, there's no transaction left that could be committed.
   claim if fails { @transaction is not :open(_) }
 
-  @run(protocol.parse(line)) catch refusal {
+  @run(within_memory(() => Frozen.of(protocol.parse(line)))) catch refusal {
     if @transaction is :open(_) { @transaction = :spoiled }
     fail refusal
   }
@@ -50,14 +50,14 @@ spec fn staged(before: Transaction, after: Transaction) -> Edit? {
   if identical(now.edits, was.edits + [last]) { last } else { none }
 }
 
-fn Session.run(edit self, take request: Request) -> Text fails Refusal {
+fn Session.run(edit self, request: Request) -> Text fails Refusal {
   // **Stability.** Only OPEN and CLOSE change the view, and only they and SEARCH change the search.
-  claim if old request is not (:open | :close) { identical(@view, old @view) }
-  claim if old request is not (:open | :close | :search(_)) { identical(@search, old @search) }
+  claim if request is not (:open | :close) { identical(@view, old @view) }
+  claim if request is not (:open | :close | :search(_)) { identical(@search, old @search) }
 
   // **Transactions.** An edit that's accepted joins the transaction, and a read leaves that alone.
   claim if succeeds {
-    match old request {
+    match request {
       :put(document) =>
         staged(old @transaction, @transaction) is some(:put(it)) and it.document == document
       :delete(id) => staged(old @transaction, @transaction) is some(:delete(it)) and it == id
@@ -70,13 +70,13 @@ fn Session.run(edit self, take request: Request) -> Text fails Refusal {
 
   // Only COMMIT saves, and it saves the batch of a transaction that's still open.
   claim before save(batch) {
-    old request is :commit and old @transaction is :open(pending) and identical(batch, pending)
+    request is :commit and old @transaction is :open(pending) and identical(batch, pending)
   }
 
-  claim if succeeds and old request is :commit { save returned _ }
+  claim if succeeds and request is :commit { save returned _ }
   claim never uses saved_state.Store except [save, Session.open]
 
-  match take request {
+  match request {
     :begin => @begin()
     :put(document) => @put(document)
     :delete(id) => @stage(:delete(id))
@@ -98,9 +98,25 @@ fn summary_of(index: Index) -> Summary {
 
 fn ok<T: Json>(body: T) -> Text { "OK {json.encode(body)}" }
 
-// Runs work that may be long, while other clients are served.
-fn compute<T: Copy + Owned>(work: pure fn() -> T uses nothing) -> T fails Refusal {
-  tasks.limit_waits(max_work_time, () => cores.compute(work)) else fail Refusal.interrupted
+// When memory is short, a task that holds much of it is stopped, and a session that's stopped loses
+// its view. So whatever may be large is made in a task of its own, and then kept in a Frozen, which
+// counts as the server's memory and not the session's.
+fn within_memory<T: Copy + Owned>(work: concurrent fn() -> T fails Refusal) -> T fails Refusal {
+  tasks.isolated(work) catch tasks.StopReport(report) {
+    match report.reason {
+      :memory => fail Refusal.full
+      :cpu | :canceled | :shutdown => fail Refusal.interrupted
+      :panic => panic("a request panicked")
+    }
+  }
+}
+
+// Runs work that may be long or large, while other clients are served.
+fn compute<T: Copy + Owned>(work: pure fn() -> T uses nothing) -> Frozen<T> fails Refusal {
+  within_memory(() => {
+    tasks.limit_waits(max_work_time, () => cores.compute(() => Frozen.of(work())))
+      else fail Refusal.interrupted
+  })
 }
 
 // ## Writing
@@ -148,12 +164,17 @@ fn save(batch: Batch) -> Summary fails Refusal {
     any Index.apply(_, applied) returned _ { identical(applied, batch) }
   }
 
-  database.change(rules.no_caller(), (index, _) => {
-    index.apply(batch)
-    summary_of(index)
-  }) catch error.Error(failure) {
-    Log.line("can't save a commit: {failure}")
-    fail refusal_for(failure)
+  tasks.isolated(() => {
+    database.change(rules.no_caller(), (index, _) => {
+      index.apply(batch)
+      summary_of(index)
+    }) catch error.Error(failure) {
+      Log.line("can't save a commit: {failure}")
+      fail refusal_for(failure)
+    }
+  }) catch tasks.StopReport(report) {
+    if report.had_side_effect { fail Refusal.maybe_saved }
+    fail if report.reason is :memory { Refusal.full } else { Refusal.not_saved }
   }
 }
 
@@ -204,13 +225,15 @@ fn Session.page(self, offset: Size, size: PageSize) -> Text {
   }
 
   search = @search else fail Refusal.no_search
-  compute(() => ok(search.page(offset, size)))
+  compute(() => ok(search.page(offset, size))).value
 }
 
 fn Session.get(self, id: Id) -> Text {
   view = @view else fail Refusal.no_view
-  document = view.get(id) else fail Refusal.not_found
-  ok(Map.of(document.fields, field => (field.name, field.text)))
+  within_memory(() => {
+    document = view.get(id) else fail Refusal.not_found
+    ok(Map.of(document.fields, field => (field.name, field.text)))
+  })
 }
 
 fn Session.close(edit self) -> Text {
