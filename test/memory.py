@@ -29,11 +29,20 @@ def fill_with_documents():
         yield writer.commit({f"d{count}-{i}": {"body": "." * 50_000} for i in range(10)})
 
 
-def fill_with_transactions():
+def fill_with_puts():
     while True:
         writer = Client()
         writer.ask("BEGIN")
         writer.ask(put("pending", DOCUMENTS["medium"]))
+        yield writer
+
+
+def fill_with_deletes():
+    while True:
+        writer = Client()
+        writer.ask("BEGIN")
+        for i in range(10_000):
+            writer.ask(f"DELETE {i:01024}")
         yield writer
 
 
@@ -85,7 +94,7 @@ def check(filler):
         assert client.ask("GET small") == DOCUMENTS["small"]
 
 
-for filler in [fill_with_documents, fill_with_transactions]:
+for filler in [fill_with_documents, fill_with_puts, fill_with_deletes]:
     with server(STET_MEMORY="192M"):
         check(filler)
     shutil.rmtree("data")
