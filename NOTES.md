@@ -39,6 +39,7 @@ SPEC.md is a short brief, so these were decided without the owner.
 - A document with a repeated field name, or half a surrogate pair, is refused.
 - A view doesn't see its own connection's later commits either.
 - OPEN, CLOSE and a refused SEARCH each end the current search. A page past the end is empty.
-- `ERR interrupted` leaves the view as it was, and an interrupted PAGE can be asked for again.
+- `ERR interrupted` and `ERR full` leave the view as it was, and a PAGE that got either can be asked for again.
 - After the disk fails to sync, commits get `ERR not_saved` until it works again, while reading goes on.
-- A view never expires while its connection is in use, and it keeps replaced and deleted documents in memory. When memory is short, PUT and COMMIT get `ERR full`, while reading and deleting go on.
+- A view never expires while its connection is in use, and it keeps replaced and deleted documents in memory.
+- When memory is short, PUT gets `ERR full`, and so does any other request that needs more than is left. Small reads go on, and so does deleting, though a transaction may be held to 100 edits. If there's no room even to receive a line or to send its reply, the connection is closed.

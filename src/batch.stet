@@ -6,7 +6,8 @@ const max_edits = 10_000
 const max_bytes = 16 << 20
 pub const max_words = 250_000
 
-pub type Edit = put(Frozen<Analysis>) | delete(Id)
+// What an edit holds is Frozen so that it counts as memory in use, and can't stop its session.
+pub type Edit = put(Frozen<Analysis>) | delete(Frozen<Id>)
 
 pub fn Edit.id(self) -> Id {
   match self {

@@ -1,15 +1,15 @@
-import ./helpers { put }
+import ./helpers { delete, put }
 
 test "a batch holds 10,000 edits" {
   var batch = Batch()
-  for _ in 0..10_000 { batch.add(:delete("a")) }
-  expect batch.add(:delete("a")) fails :too_large
+  for _ in 0..10_000 { batch.add(delete("a")) }
+  expect batch.add(delete("a")) fails :too_large
 }
 
 test "a batch holds 16 MiB" {
   var batch = Batch()
   for _ in 0..16 { batch.add(put("a", [" ".repeat((1 << 20) - 3)])) }
-  expect batch.add(:delete("a")) fails :too_large
+  expect batch.add(delete("a")) fails :too_large
 }
 
 test "a batch holds 250,000 words" {

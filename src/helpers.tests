@@ -12,6 +12,8 @@ pub fn put(id: Id, texts: [Str]) -> Edit {
   :put(Frozen.of(Document { id, fields: fields_of(texts) }.analyze()))
 }
 
+pub fn delete(id: Id) -> Edit { :delete(Frozen.of(id)) }
+
 pub fn apply(edit index: Index, edits: [Edit]) {
   var batch = Batch()
   for next in edits { batch.add(next) }

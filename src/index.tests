@@ -1,4 +1,4 @@
-import ./helpers { apply, fields_of, index_of, put }
+import ./helpers { apply, delete, fields_of, index_of, put }
 import ./view { View }
 
 test "each word is indexed with its field and position" {
@@ -19,7 +19,7 @@ test "replacing or deleting a document leaves none of its words behind" {
   expect index.postings.all().keys() == [("cub", 1), ("grey", 1), ("wolf", 1)]
   expect index.total_length == 3
 
-  apply(edit index, [:delete("a")])
+  apply(edit index, [delete("a")])
   expect index.postings.size() == 0 and index.total_length == 0 and index.find("a") is none
 }
 
@@ -35,7 +35,7 @@ test "a document that an older build split differently is found by its old words
 }
 
 test "removing a document that has no words leaves the others alone" {
-  index = index_of([put("a", ["fox"]), put("blank", ["..."]), :delete("blank")])
+  index = index_of([put("a", ["fox"]), put("blank", ["..."]), delete("blank")])
   expect index.postings.all().keys() == [("fox", 0)] and index.document_count() == 1
 }
 
@@ -43,9 +43,9 @@ test "a commit may remove 250,000 words" {
   var index = index_of([put("long", ["a ".repeat(250_000)])])
   apply(edit index, [put("short", ["a"])])
   var draft = copy index
-  expect apply(edit draft, [:delete("long"), :delete("short")]) fails :too_large
+  expect apply(edit draft, [delete("long"), delete("short")]) fails :too_large
 
-  apply(edit index, [:delete("long")])
+  apply(edit index, [delete("long")])
   expect index.document_count() == 1
 }
 

@@ -2,6 +2,7 @@
 import cores
 import error
 import json { Json }
+import serving
 import tasks
 import server/config
 import server/rules
@@ -16,6 +17,11 @@ import ./refusal { Refusal }
 import ./view { Search, View }
 
 const max_work_time = 30s
+
+// PUTs are refused once 70% of the memory is in use. Deleting makes room, so it goes on further,
+// and a small transaction may always do it.
+const max_memory_percent_for_deletes = 75
+const small_transaction_edits = 100
 
 // A transaction is spoiled once a request has been refused during it. A client may send a whole
 // transaction without reading the replies, and its COMMIT mustn't save just the part that was good.
@@ -79,7 +85,7 @@ fn Session.run(edit self, request: Request) -> Text fails Refusal {
   match request {
     :begin => @begin()
     :put(document) => @put(document)
-    :delete(id) => @stage(:delete(id))
+    :delete(id) => @delete(id)
     :commit => @commit()
     :abort => @abort()
     :open => @open()
@@ -131,6 +137,12 @@ fn Session.begin(edit self) -> Text {
 fn Session.put(edit self, document: Document) -> Text {
   if not config.has_memory_for_growth() { fail Refusal.full }
   @stage(:put(compute(() => document.analyze())))
+}
+
+fn Session.delete(edit self, id: Id) -> Text {
+  is_large = @transaction is :open(batch) and batch.edits.size >= small_transaction_edits
+  if is_large and serving.lasts_past(max_memory_percent_for_deletes, 0) { fail Refusal.full }
+  @stage(:delete(Frozen.of(id)))
 }
 
 fn Session.stage(edit self, take next: Edit) -> Text {

@@ -1,5 +1,6 @@
 // Work takes no time on a simulated clock, so these tests interrupt a request by giving it none.
 // test/interrupted.py reaches the real limit.
+import runtime
 import system { FakeDisk }
 
 with Fs, Disk, FileInfo, FileControl = FakeDisk.new()
@@ -71,4 +72,21 @@ test "a COMMIT that has no time saves nothing, and ends its transaction"
   expect session.ask_with_no_time("COMMIT") == Refusal.not_saved.reply()
   expect session.ask(["COMMIT"]) == Refusal.no_transaction.reply()
   expect session.ask(["BEGIN", cub, "COMMIT"]) == `OK {"version":1,"documents":1}`
+}
+
+test "when memory is short, a transaction may still delete 100 documents"
+    with saved_state.Store = open_store() {
+  var session = stale_reader()
+  runtime.simulate_memory_shortage(true)
+  expect session.ask(["BEGIN"]) == "OK"
+  for _ in 0..100 { expect session.ask(["DELETE cub"]) == "OK" }
+
+  if each(false, true) {
+    expect session.ask(["DELETE cub"]) == Refusal.full.reply()
+    expect session.ask(["COMMIT"]) == Refusal.spoiled.reply()
+  } else {
+    expect session.ask(["COMMIT"]) == `OK {"version":3,"documents":0}`
+  }
+
+  expect session.ask(["GET fox"]) == `OK {"body":"red fox"}`
 }

@@ -2,7 +2,7 @@
 // each text from its words, and so it knows where they are.
 import random
 import ./batch { Edit }
-import ./helpers { apply, put }
+import ./helpers { apply, delete, put }
 import ./query { Role }
 import ./words { Span }
 
@@ -232,7 +232,7 @@ test "searches agree with the model" (steps: List<Step>, drawn_terms: List<Drawn
         documents.push(document)
       }
       :delete(name) => {
-        edits.push(:delete(name.name))
+        edits.push(delete(name.name))
         documents.retain(other => other.name != name)
       }
       :commit => apply(edit index, replace(edit edits, []))
