@@ -42,6 +42,9 @@ pub fn Session.respond(edit self, line: [u8]) -> Text fails Refusal {
   // **Transactions.** After any refusal, there's no transaction left that could be committed.
   claim if fails { @transaction is not :open(_) }
 
+  // **Stability.** A request that's refused leaves the view as it was.
+  claim if fails { identical(@view, old @view) }
+
   @run(within_memory(() => Frozen.of(protocol.parse(line)))) catch refusal {
     if @transaction is :open(_) { @transaction = :spoiled }
     fail refusal
@@ -58,7 +61,7 @@ spec fn staged(before: Transaction, after: Transaction) -> Edit? {
 
 fn Session.run(edit self, request: Request) -> Text fails Refusal {
   // **Stability.** Only OPEN and CLOSE change the view, and only they and SEARCH change the search.
-  claim if request is not (:open | :close) { identical(@view, old @view) }
+  claim if fails or request is not (:open | :close) { identical(@view, old @view) }
   claim if request is not (:open | :close | :search(_)) { identical(@search, old @search) }
 
   // **Transactions.** An edit that's accepted joins the transaction, and a read leaves that alone.
