@@ -72,11 +72,12 @@ The index is kept in memory, up to the limit in `STET_MEMORY`. On four cores, 10
 - **Paging.** A search's hits are the ids of exactly the view's matching documents, once each. No hit comes before one with a higher score. Each page has the next of those ids, and says where the rest begin. The scores themselves, including that a rare word counts for more, are only tested. So is reading the query's text as terms, and that a tie goes to the earlier PUT.
 - **Phrases.** A document has a phrase exactly when its words follow one another in the text of one field. How many times it's there, which affects the score, is only tested.
 - **Highlights.** Every hit has an excerpt, which is one of its document's fields' own text. It cuts no word in two, and is over 200 characters only if it's a single word. Its highlights are exactly the words in it that belong to a whole match, once each and in order, and there's at least one. Each covers a whole word, and never the `ox` of `fox`. That the excerpt is the best one is only tested.
-- **Views.** Only OPEN and CLOSE change a connection's view, and its search is always of that view. That the snapshot behind a view doesn't change is the store library's promise, and is tested here.
+- **Views.** Only OPEN and CLOSE change a connection's view, a refused request never does, and its search is always of that view. That OPEN gives the latest commit is only tested. That the snapshot behind a view doesn't change is the store library's promise, and is tested here.
 - **Transactions.** Each accepted edit joins the transaction, only COMMIT saves it, a COMMIT that's confirmed has applied it, and a transaction in which a request was refused can't be saved. Applying it leaves each id as its last edit says, and changes no other document. That a commit is all or nothing on disk, and survives a crash, is the store's promise, and is tested here.
+- **Replies.** No reply is held back while a later request runs.
 
 **Where the proofs stop**
-- They're about the answers that are given. That a valid request gets one, and isn't refused or ended by a panic, is only tested. So is reading a line as a command, passing its arguments on, and writing the reply as JSON.
+- They're about the answers that are given. That a valid request gets one, and isn't refused or ended by a panic or a lack of memory, is only tested. So is reading a line as a command, passing its arguments on, and writing the reply as JSON.
 - Which characters count as letters, and which spellings as the same word, are only tested.
 - They take the store's word for what its tables do. They also suppose that the saved documents were indexed by a build that splits words as this one does, which nothing checks at startup.
 
@@ -84,4 +85,4 @@ The index is kept in memory, up to the limit in `STET_MEMORY`. On four cores, 10
 
 **Checked by the compiler:** the code that searches and pages can read only the snapshot that it was given, and only OPEN and COMMIT reach the store.
 
-**Tested:** matches, scores, order and excerpts are compared with a slow model on generated documents. It draws scripts with and without spaces, quoted and unquoted phrases, and words and phrases that are longer than an excerpt. Commits are tried under simulated crashes, power failures, failed syncs and full disks, and PUT, SEARCH and PAGE are each interrupted. The scripts in test/ page through the built server while other clients rewrite it, send it the largest requests, fill its memory, and run a search into its time limit.
+**Tested:** matches, scores, order and excerpts are compared with a slow model on generated documents. It draws scripts with and without spaces, quoted and unquoted phrases, and words and phrases that are longer than an excerpt. Commits are tried under simulated crashes, power failures, failed syncs and full disks, and PUT, SEARCH and PAGE are each interrupted. The scripts in test/ page through the built server while other clients rewrite it, send it the largest requests, try each kind of request with its memory full, and run a search into its time limit.
