@@ -190,6 +190,8 @@ fn Index.count_in(self, number: Number, phrase: Phrase) -> Size {
   spec var words: List<List<Place>> = [starts]
   for offset in 1..phrase.size {
     invariant words.size == offset
+
+    // `words` has the places of each of the phrase's words so far.
     invariant every i in 0..offset {
       @postings.row((phrase[i], number)) is some(it) and it.places == words[i]
     }
