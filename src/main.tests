@@ -237,6 +237,53 @@ test "a search ends with its view, or when another is refused" {
   })
 }
 
+// ## Spellings
+
+// Returns each hit's id and highlights, as in `a 0-3 4-7`.
+fn highlighted(connection: Str, query: Str) -> List<Text> {
+  expect send(connection, "SEARCH {query}").starts_with("OK ")
+  page(connection, 0, 100).hits.map(hit => {
+    excerpt = hit.excerpt else panic("a hit has an excerpt")
+    "{hit.id} {excerpt.highlights.map(span => "{span.start}-{span.end}").join(" ")}"
+  })
+}
+
+// The connection `reader` has a view of these documents.
+fn with_odd_spellings(scenario: fn()) {
+  with_server(() => {
+    _ = commit("writer", [
+      put("a", "A hy\u{ad}phen here"),
+      put("g", "CO₂ levels"),
+      put("c", "Acme Co"),
+      put("k", "\u{2fa6}魚"),
+      put("v", "葛\u{e0100}飾"),
+      put("t", "İstanbul, Diyarbakır"),
+      put("f", "Zeta™ theory¹ holds, ab\u{200c}cd"),
+    ])
+    expect send("reader", "OPEN") == `OK {"version":1,"documents":7}`
+    scenario()
+  })
+}
+
+test "a soft hyphen or a variation selector doesn't hide its word" {
+  with_odd_spellings(() => {
+    expect highlighted("reader", "hyphen") == ["a 2-9"]
+    expect highlighted("reader", "hy\u{ad}phen") == ["a 2-9"]
+    expect highlighted("reader", `"a hyphen here"`) == ["a 0-1 2-9 10-14"]
+    expect search("reader", "phen").is_empty()
+    expect send("reader", "GET a") == "OK \{\"body\":\"A hy\u{ad}phen here\"}"
+    expect highlighted("reader", "葛飾") == ["v 0-2 2-3"]
+  })
+}
+
+test "a superscript, a symbol or a zero-width non-joiner only separates words" {
+  with_odd_spellings(() => {
+    expect highlighted("reader", `"zeta theory holds"`) == ["f 0-4 6-12 14-19"]
+    expect highlighted("reader", "cd") == ["f 24-26"]
+    expect search("reader", "abcd").is_empty()
+  })
+}
+
 // ## Connections
 
 test "a line that isn't a command closes the connection, and the lines after it aren't run" {
