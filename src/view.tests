@@ -8,13 +8,15 @@ import ./words { Span }
 
 // A sign belongs to a script without spaces. `long` doesn't fit in an excerpt, and its key is a
 // hash.
-table Lexeme | plain: Str | fancy: Str    | is_sign: Bool | repeats: Size {
-  fox        | "fox"      | "ＦＯＸ"      | false         | 1
-  street     | "strasse"  | "Straße"      | false         | 1
-  cafe       | "café"     | "CAFE\u{301}" | false         | 1
-  gold       | "金"       | "\u{f90a}"    | true          | 1
-  ga         | "ガ"       | "ｶﾞ"          | true          | 1
-  long       | "x"        | "X"           | false         | 201
+table Lexeme | plain: Str | fancy: Str             | is_sign: Bool | repeats: Size {
+  fox        | "fox"      | "ＦＯＸ"               | false         | 1
+  street     | "strasse"  | "Straße"               | false         | 1
+  cafe       | "café"     | "CAFE\u{301}"          | false         | 1
+  gold       | "金"       | "\u{f90a}"             | true          | 1
+  ga         | "ガ"       | "ｶﾞ"                   | true          | 1
+  long       | "x"        | "X"                    | false         | 201
+  hyphen     | "hyphen"   | "hy\u{ad}phen\u{2060}" | false         | 1
+  vine       | "葛"       | "葛\u{e0100}"          | true          | 1
 }
 
 fn Lexeme.spelled(self, is_fancy: Bool) -> Text {
@@ -220,7 +222,8 @@ fn DrawnTerm.term(self, vocabulary: Vocabulary) -> ModelTerm {
 }
 
 test "searches agree with the model" (steps: List<Step>, drawn_terms: List<DrawnTerm>) {
-  vocabulary: Vocabulary = each([:fox, :street, :cafe], [:gold, :ga, :fox], [:long, :cafe, :ga])
+  vocabulary: Vocabulary =
+    each([:fox, :street, :cafe], [:gold, :ga, :fox], [:long, :cafe, :ga], [:hyphen, :vine, :fox])
   var index = Index(), edits = List<Edit>(), documents = List<ModelDocument>()
   for step in steps {
     match step {

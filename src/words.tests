@@ -1,3 +1,5 @@
+import random
+
 expect keys_of("The quick-witted FOX's 2nd den.")
   == ["the", "quick", "witted", "fox", "s", "2nd", "den"]
 
@@ -33,4 +35,60 @@ test "no character puts a line break in a key" {
     c = Char.of(u32(code)) else continue
     if kind_of(c) is not :separator { expect not key_of([c]).has('\n') }
   }
+}
+
+// ## Spellings
+
+// Generated text seldom has these side by side. The jamo and the kana compose with what follows.
+table Piece | text: Str {
+  letter    | "e"
+  capital   | "É"
+  digit     | "7"
+  long      | "abcdefghijklmnopqrstuvwxyzabcdefghijklmnopqrstuvwxyzabcdefghijkl"
+  sign      | "東"
+  kana      | "ｶﾞ"
+  jamo      | "\u{1112}\u{1161}"
+  accent    | "\u{301}"
+  space     | " "
+  emoji     | "🦊"
+}
+
+fn joined(pieces: [Piece]) -> Text { pieces.map(piece => piece.text).join("") }
+
+fn chars_from(first: Char, last: Char) -> List<Char> {
+  List.filled_by(Int(last) - Int(first) + 1, i => {
+    Char.of(u32(Int(first) + i)) else panic("the range has no surrogates")
+  })
+}
+
+const invisibles: List<Char> = ['\u{ad}', '\u{200d}', '\u{2060}']
+const selectors = chars_from('\u{fe00}', '\u{fe0f}') + chars_from('\u{e0100}', '\u{e01ef}')
+
+test "invisible characters change no word, and belong to the one that they follow" (
+  pieces: List<Piece>,
+  other: Text,
+  seed: u16,
+) {
+  var rng = random.new(seed)
+  plain = (joined(pieces) + other).char_list()
+
+  // `moved` has where each of the plain characters now is, and then where the text ends.
+  var padded = List<Char>(), moved = List<Size>()
+  for at in 0..=plain.size {
+    for _ in 0..rng.below(3) {
+      choices = if rng.below(2) == 0 { invisibles } else { selectors }
+      padded.push(choices[rng.below(choices.size)])
+    }
+
+    moved.push(padded.size)
+    if at < plain.size { padded.push(plain[at]) }
+  }
+
+  expect split(padded) == split(plain).map(word => {
+    Word { span: Span { start: moved[word.span.start], end: moved[word.span.end] }, key: word.key }
+  })
+}
+
+test "every invisible character is ignored" {
+  for c in invisibles + selectors { expect keys_of("{c}a{c}b{c} {c} 東{c}") == ["ab", "東"] }
 }
