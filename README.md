@@ -48,7 +48,10 @@ A request is one line of UTF-8, and so is its reply: `OK`, `OK` and some JSON, o
 
 Any `ERR` during a transaction spoils it, and its COMMIT then saves nothing. If a COMMIT gets `ERR maybe_saved` or no reply, it was saved either whole or not at all.
 
-**Queries.** A term is a `word` or a `"quoted phrase"`. `+` before it requires it, and `-` excludes it. A document matches if it has every required term, no excluded one, and at least one term that isn't excluded. A word is a run of letters and digits, and its case is ignored.
+**Queries.** A term is a `word` or a `"quoted phrase"`. `+` before it requires it, and `-` excludes it. A document matches if it has every required term, no excluded one, and at least one term that isn't excluded.
+
+**Words.** A word is a run of letters and digits, and its case is ignored. These rules are the same in documents and queries.
+- A soft hyphen (U+00AD), a zero-width joiner (U+200D), a word joiner (U+2060) or a variation selector (U+FE00 to U+FE0F, U+E0100 to U+E01EF) belongs to the word that it follows, if any, and is ignored when words are compared. Highlights cover it, and offsets count it.
 
 **Ranking** is by BM25, with the view's word frequencies and document lengths. A phrase weighs as much as its words together. Ties go to the document that was put earlier.
 

@@ -21,6 +21,7 @@ type Kind = letter | sign | mark | separator
 fn kind_of(c: Char) -> Kind {
   if c is 'a'..='z' | 'A'..='Z' | '0'..='9' { return :letter }
   if Int(c) < 128 { return :separator }
+  if is_invisible(c) { return :mark }
 
   // Japanese's long-vowel and voicing signs, which Unicode doesn't assign to any one script.
   if c is '\u{30fc}' | '\u{ff70}' { return :sign }
@@ -34,6 +35,11 @@ fn kind_of(c: Char) -> Kind {
     :nonspacing_mark | :spacing_mark | :enclosing_mark => :mark
     else => :separator
   }
+}
+
+// The soft hyphen, the zero-width joiner, the word joiner and the variation selectors.
+fn is_invisible(c: Char) -> Bool {
+  c is '\u{ad}' | '\u{200d}' | '\u{2060}' | '\u{fe00}'..='\u{fe0f}' | '\u{e0100}'..='\u{e01ef}'
 }
 
 fn has_no_spaces(script: unicode.Script) -> Bool {
@@ -157,9 +163,13 @@ pub fn keys_of(text: Str) -> List<Text> {
   split(text.char_list()).map(word => word.key)
 }
 
-// A key ignores case, and how a character was encoded. It keeps accents.
+// A key ignores case, invisible characters, and how a character was encoded. It keeps accents.
 pub fn key_of(chars: [Char]) -> Text {
-  word = text_of(chars)
+  var word = ""
+  for c in chars {
+    if not is_invisible(c) { word.push_char(c) }
+  }
+
   key = if word.is_ascii() {
     word.lower_ascii()
   } else {
