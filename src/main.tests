@@ -276,6 +276,14 @@ test "a soft hyphen or a variation selector doesn't hide its word" {
   })
 }
 
+test "a subscript counts as its digit" {
+  with_odd_spellings(() => {
+    expect highlighted("reader", each("CO2", "CO₂")) == ["g 0-3"]
+    expect highlighted("reader", "co") == ["c 5-7"]
+    expect search("reader", "CO₃").is_empty()
+  })
+}
+
 test "a superscript, a symbol or a zero-width non-joiner only separates words" {
   with_odd_spellings(() => {
     expect highlighted("reader", `"zeta theory holds"`) == ["f 0-4 6-12 14-19"]
