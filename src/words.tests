@@ -92,3 +92,15 @@ test "invisible characters change no word, and belong to the one that they follo
 test "every invisible character is ignored" {
   for c in invisibles + selectors { expect keys_of("{c}a{c}b{c} {c} 東{c}") == ["ab", "東"] }
 }
+
+// A character that counts as another gives the same words and spans, whatever stands beside it.
+fn check_counts_as(odd: Char, plain: Char, before: [Piece], after: [Piece]) {
+  expect split("{joined(before)}{odd}{joined(after)}".char_list())
+    == split("{joined(before)}{plain}{joined(after)}".char_list())
+}
+
+test "every subscript counts as its digit" (before: List<Piece>, after: List<Piece>) {
+  for digit, subscript in chars_from('₀', '₉') {
+    check_counts_as(subscript, chars_from('0', '9')[digit], before, after)
+  }
+}
