@@ -6,7 +6,7 @@ SPEC.md is a short brief, so these were decided without the owner.
 - **Is a phrase required just by being quoted?** Here it isn't. `"red fox" den` finds either, and `+"red fox" den` insists on the phrase.
 - **What is a "character" in a highlight?** Here it's a Unicode code point, and not a byte or a UTF-16 unit.
 - **Who may read and write?** Here anyone who can reach the port, since the brief has no accounts.
-- **Should more spellings match?** Here `CO2` doesn't find `CO₂`, and `istanbul` doesn't find `İstanbul`. Changing that means putting the documents again.
+- **Should more spellings match?** Here `istanbul` doesn't find `İstanbul`. Changing that means putting the documents again.
 - **Should the server check for changed word rules at startup?** Here it doesn't, so after such an upgrade a search can miss older documents with no warning. It could refuse to start, or index them again.
 - **Should a client have a quota?** Here none has. Hundreds of slow searches can delay another client's by nearly 30 seconds, and one old view can hold enough deleted documents that writers get `ERR full`.
 

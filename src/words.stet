@@ -23,6 +23,9 @@ fn kind_of(c: Char) -> Kind {
   if Int(c) < 128 { return :separator }
   if is_invisible(c) { return :mark }
 
+  // Superscripts aren't here, since they may be footnote marks.
+  if c is '₀'..='₉' { return :letter }
+
   // Japanese's long-vowel and voicing signs, which Unicode doesn't assign to any one script.
   if c is '\u{30fc}' | '\u{ff70}' { return :sign }
   if c is '\u{ff9e}' | '\u{ff9f}' { return :mark }
