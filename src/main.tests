@@ -284,6 +284,12 @@ test "a subscript counts as its digit" {
   })
 }
 
+test "a Kangxi radical counts as the character that it looks like" {
+  with_odd_spellings(() => {
+    expect highlighted("reader", each("金魚", "\u{2fa6}魚")) == ["k 0-1 1-2"]
+  })
+}
+
 test "a superscript, a symbol or a zero-width non-joiner only separates words" {
   with_odd_spellings(() => {
     expect highlighted("reader", `"zeta theory holds"`) == ["f 0-4 6-12 14-19"]
