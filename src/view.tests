@@ -17,6 +17,7 @@ table Lexeme | plain: Str | fancy: Str             | is_sign: Bool | repeats: Si
   long       | "x"        | "X"                    | false         | 201
   hyphen     | "hyphen"   | "hy\u{ad}phen\u{2060}" | false         | 1
   water      | "h2o"      | "H₂O"                  | false         | 1
+  fish       | "魚"       | "\u{2fc2}"             | true          | 1
   vine       | "葛"       | "葛\u{e0100}"          | true          | 1
 }
 
@@ -223,8 +224,13 @@ fn DrawnTerm.term(self, vocabulary: Vocabulary) -> ModelTerm {
 }
 
 test "searches agree with the model" (steps: List<Step>, drawn_terms: List<DrawnTerm>) {
-  vocabulary: Vocabulary =
-    each([:fox, :street, :cafe], [:gold, :ga, :fox], [:long, :cafe, :ga], [:hyphen, :vine, :water])
+  vocabulary: Vocabulary = each(
+    [:fox, :street, :cafe],
+    [:gold, :ga, :fox],
+    [:long, :cafe, :ga],
+    [:hyphen, :vine, :water],
+    [:fish, :vine, :water],
+  )
   var index = Index(), edits = List<Edit>(), documents = List<ModelDocument>()
   for step in steps {
     match step {

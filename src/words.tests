@@ -94,13 +94,31 @@ test "every invisible character is ignored" {
 }
 
 // A character that counts as another gives the same words and spans, whatever stands beside it.
-fn check_counts_as(odd: Char, plain: Char, before: [Piece], after: [Piece]) {
-  expect split("{joined(before)}{odd}{joined(after)}".char_list())
-    == split("{joined(before)}{plain}{joined(after)}".char_list())
+fn check_counts_as(odd: Char, plain: Char, before: Str, after: Str) {
+  expect split("{before}{odd}{after}".char_list()) == split("{before}{plain}{after}".char_list())
 }
 
 test "every subscript counts as its digit" (before: List<Piece>, after: List<Piece>) {
   for digit, subscript in chars_from('₀', '₉') {
-    check_counts_as(subscript, chars_from('0', '9')[digit], before, after)
+    check_counts_as(subscript, chars_from('0', '9')[digit], joined(before), joined(after))
+  }
+}
+
+test "every Kangxi radical counts as its compatible form" (before: Piece?, after: Piece?) {
+  for radical in chars_from('\u{2f00}', '\u{2fd5}') {
+    [plain] = unicode.nfkc("{radical}").char_list() else panic("it stands for one character")
+    expect plain != radical
+    check_counts_as(radical, plain, before?.text else "", after?.text else "")
+  }
+}
+
+// Many of these have letters or digits as their compatible forms too, as ², ™ and ㎏ do.
+test "every other character that's no letter, digit or mark only separates words" {
+  joining = Set.of(invisibles + chars_from('₀', '₉') + chars_from('\u{2f00}', '\u{2fd5}'))
+  for code in 0..=0x10ffff {
+    c = Char.of(u32(code)) else continue
+    label = unicode.category(c).label
+    if label[0] is 'L' | 'M' or label is "Nd" | "Nl" or joining.has(c) { continue }
+    expect kind_of(c) is :separator
   }
 }
