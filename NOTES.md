@@ -22,7 +22,7 @@ SPEC.md is a short brief, so these were decided without the owner.
 ## Other rules
 **Words**
 - Compatible forms of a letter or digit match, so `ﬁn` is `fin` and `Straße` is `STRASSE`. Accents count, so `cafe` doesn't find `café`. There's no stemming, and there are no stop words.
-- Text is split into words before they're compared, so forms that split differently don't match. `²`, `㎏` and the radical `⾦` only separate words, and Thai `ำ` differs from its two parts. The dot of `İ` counts as an accent.
+- Text is split into words before they're compared, so forms that split differently don't match. `²` and `㎏` only separate words, and Thai `ำ` differs from its two parts. The dot of `İ` counts as an accent.
 - In Chinese, Japanese, Thai, Lao, Khmer and Burmese, each character counts as a word, with its marks.
 - Punctuation only separates words, so a phrase matches across a comma or a full stop.
 - Field names and ids aren't searched.

@@ -26,6 +26,9 @@ fn kind_of(c: Char) -> Kind {
   // Superscripts aren't here, since they may be footnote marks.
   if c is '₀'..='₉' { return :letter }
 
+  // The Kangxi radicals, which Unicode classes as symbols.
+  if c is '\u{2f00}'..='\u{2fd5}' { return :sign }
+
   // Japanese's long-vowel and voicing signs, which Unicode doesn't assign to any one script.
   if c is '\u{30fc}' | '\u{ff70}' { return :sign }
   if c is '\u{ff9e}' | '\u{ff9f}' { return :mark }
