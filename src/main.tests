@@ -290,6 +290,13 @@ test "a Kangxi radical counts as the character that it looks like" {
   })
 }
 
+test "Turkish case is ignored" {
+  with_odd_spellings(() => {
+    expect highlighted("reader", "istanbul") == ["t 0-8"]
+    expect highlighted("reader", "DİYARBAKIR") == ["t 10-20"]
+  })
+}
+
 test "a superscript, a symbol or a zero-width non-joiner only separates words" {
   with_odd_spellings(() => {
     expect highlighted("reader", `"zeta theory holds"`) == ["f 0-4 6-12 14-19"]
