@@ -18,6 +18,7 @@ table Lexeme | plain: Str | fancy: Str             | is_sign: Bool | repeats: Si
   hyphen     | "hyphen"   | "hy\u{ad}phen\u{2060}" | false         | 1
   water      | "h2o"      | "H₂O"                  | false         | 1
   fish       | "魚"       | "\u{2fc2}"             | true          | 1
+  town       | "izmirli"  | "İZMıRLI\u{307}"       | false         | 1
   vine       | "葛"       | "葛\u{e0100}"          | true          | 1
 }
 
@@ -229,7 +230,7 @@ test "searches agree with the model" (steps: List<Step>, drawn_terms: List<Drawn
     [:gold, :ga, :fox],
     [:long, :cafe, :ga],
     [:hyphen, :vine, :water],
-    [:fish, :vine, :water],
+    [:fish, :town, :vine],
   )
   var index = Index(), edits = List<Edit>(), documents = List<ModelDocument>()
   for step in steps {

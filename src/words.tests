@@ -122,3 +122,45 @@ test "every other character that's no letter, digit or mark only separates words
     expect kind_of(c) is :separator
   }
 }
+
+test "every letter matches its other cases" {
+  for code in 0..=0x10ffff {
+    c = Char.of(u32(code)) else continue
+    if not unicode.is_letter(c) { continue }
+    for other in [unicode.upper_char(c), unicode.lower_char(c), unicode.title_char(c)] {
+      if other != c { expect key_of([other]) == key_of([c]) }
+    }
+  }
+}
+
+const spellings_of_i = ["i", "I", "ı", "İ", "i\u{307}", "I\u{307}", "I\u{ad}\u{307}", "Ｉ\u{307}"]
+
+// Normalizing moves the ogonek and the dot below in front of a dot above, and the others stay put.
+table Accent | mark: Char {
+  acute      | '\u{301}'
+  diaeresis  | '\u{308}'
+  ogonek     | '\u{328}'
+  dot_below  | '\u{323}'
+  double_tie | '\u{361}'
+}
+
+test "every i matches the others, with any accents and in any normal form" (
+  before: List<Piece>,
+  accents: List<Accent>,
+  after: List<Piece>,
+) {
+  rest = text_of(accents.map(accent => accent.mark)) + joined(after)
+  for i in spellings_of_i {
+    text = "{joined(before)}{i}{rest}"
+    for form in [text, unicode.nfc(text), unicode.nfd(text)] {
+      expect keys_of(form) == keys_of("{joined(before)}i{rest}")
+    }
+  }
+}
+
+test "an i's other accents still count, and so does a dot on anything else" {
+  i = each(spellings_of_i)
+  expect keys_of("{i}{each(Accent.all).mark}") != keys_of(i)
+  expect keys_of("{i}\u{301}\u{307}") != keys_of("{i}\u{301}")
+  expect keys_of("{i}ż") != keys_of("{i}z") and keys_of("{i}j\u{307}") != keys_of("{i}j")
+}
