@@ -6,7 +6,6 @@ SPEC.md is a short brief, so these were decided without the owner.
 - **Is a phrase required just by being quoted?** Here it isn't. `"red fox" den` finds either, and `+"red fox" den` insists on the phrase.
 - **What is a "character" in a highlight?** Here it's a Unicode code point, and not a byte or a UTF-16 unit.
 - **Who may read and write?** Here anyone who can reach the port, since the brief has no accounts.
-- **Should more spellings match?** Here `istanbul` doesn't find `İstanbul`. Changing that means putting the documents again.
 - **Should the server check for changed word rules at startup?** Here it doesn't, so after such an upgrade a search can miss older documents with no warning. It could refuse to start, or index them again.
 - **Should a client have a quota?** Here none has. Hundreds of slow searches can delay another client's by nearly 30 seconds, and one old view can hold enough deleted documents that writers get `ERR full`.
 
@@ -22,7 +21,8 @@ SPEC.md is a short brief, so these were decided without the owner.
 ## Other rules
 **Words**
 - Compatible forms of a letter or digit match, so `ﬁn` is `fin` and `Straße` is `STRASSE`. Accents count, so `cafe` doesn't find `café`. There's no stemming, and there are no stop words.
-- Text is split into words before they're compared, so forms that split differently don't match. `²` and `㎏` only separate words, and Thai `ำ` differs from its two parts. The dot of `İ` counts as an accent.
+- Text is split into words before they're compared, so forms that split differently don't match. `²` and `㎏` only separate words, and Thai `ำ` differs from its two parts.
+- A dot (U+0307) straight above any form of `i` is ignored, even on `ı` or `İ`, or with another accent below. A dot above another accent counts.
 - In Chinese, Japanese, Thai, Lao, Khmer and Burmese, each character counts as a word, with its marks.
 - Punctuation only separates words, so a phrase matches across a comma or a full stop.
 - Field names and ids aren't searched.

@@ -54,6 +54,7 @@ Any `ERR` during a transaction spoils it, and its COMMIT then saves nothing. If 
 - A soft hyphen (U+00AD), a zero-width joiner (U+200D), a word joiner (U+2060) or a variation selector (U+FE00 to U+FE0F, U+E0100 to U+E01EF) belongs to the word that it follows, if any, and is ignored when words are compared. Highlights cover it, and offsets count it.
 - The subscripts `₀` to `₉` count as the digits, so `CO2` finds `CO₂`.
 - A Kangxi radical (U+2F00 to U+2FD5) counts as its compatible form, so `金魚` finds `⾦魚`.
+- `i`, `I`, `ı` and `İ` all match, also where the dot is written as U+0307. Other accents count.
 
 **Ranking** is by BM25, with the view's word frequencies and document lengths. A phrase weighs as much as its words together. Ties go to the document that was put earlier.
 

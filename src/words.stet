@@ -179,11 +179,31 @@ pub fn key_of(chars: [Char]) -> Text {
   key = if word.is_ascii() {
     word.lower_ascii()
   } else {
-    unicode.nfkc(unicode.fold_full(unicode.nfkc(word)))
+    unicode.nfkc(with_plain_i(unicode.fold_full(unicode.nfkc(word))))
   }
 
   if key.size <= max_key_size { key } else { "#{codec.hex(sha256.sha256(key))}" }
 }
+
+const dot_above = '\u{307}'
+
+// Turkish pairs I with ı and İ with i, and a text doesn't say its language, so all four become i.
+// Folding has already made İ an i and a dot.
+fn with_plain_i(take folded: Text) -> Text {
+  if not folded.chars.any(c => c == 'ı' or c == dot_above) { return folded }
+
+  var plain = "", is_on_i = false
+  for c in unicode.nfd(folded).chars {
+    if is_on_i and c == dot_above { continue }
+    plain.push_char(if c == 'ı' { 'i' } else { c })
+    is_on_i = c is 'i' | 'ı' or (is_on_i and goes_before_dot(c))
+  }
+
+  plain
+}
+
+// Whether normalizing puts a mark between a letter and its dot, as it does a mark below.
+fn goes_before_dot(c: Char) -> Bool { not unicode.nfd("{dot_above}{c}").starts_with("{dot_above}") }
 
 pub fn text_of(chars: [Char]) -> Text {
   claim result.char_list() == chars
