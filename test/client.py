@@ -2,8 +2,10 @@
 import contextlib
 import json
 import os
+import pathlib
 import socket
 import subprocess
+import sys
 
 PORT = int(os.environ["PORT"])
 
@@ -54,17 +56,32 @@ def put(id, fields):
     return f"PUT {id} {json.dumps(fields, ensure_ascii=False, separators=(',', ':'))}"
 
 
+class Process(subprocess.Popen):
+    def log(self):
+        return pathlib.Path("log").read_text()
+
+
 @contextlib.contextmanager
-def server(**settings):
+def launched(**settings):
     """Runs the server on the folder data, and kills it at the end."""
-    process = subprocess.Popen(
-        [os.environ["PROGRAM"], "--listen", f"127.0.0.1:{PORT}"],
-        stdout=subprocess.PIPE,
-        env={**os.environ, **settings},
-    )
+    with open("log", "w") as log:
+        process = Process(
+            [os.environ["PROGRAM"], "--listen", f"127.0.0.1:{PORT}"],
+            stdout=subprocess.PIPE,
+            stderr=log,
+            env={**os.environ, **settings},
+        )
     try:
-        assert process.stdout.readline().startswith(b"listening"), "the server didn't start"
         yield process
     finally:
         process.kill()
         process.wait()
+        sys.stderr.write(process.log())
+
+
+@contextlib.contextmanager
+def server(**settings):
+    """Like launched, but waits until the server is listening."""
+    with launched(**settings) as process:
+        assert process.stdout.readline().startswith(b"listening"), "the server didn't start"
+        yield process
