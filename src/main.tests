@@ -1,9 +1,11 @@
 // These tests run the real main on a simulated network, disk and clock.
+import arrays
 import json
 import tasks
 import server/scenarios {
-  close, power_loss, set_disk_fault, start, wait, write_bytes, write_bytes_until,
+  close, power_loss, run_command, set_disk_fault, start, wait, write_bytes, write_bytes_until,
 }
+import ./old_build { Change }
 import ./refusal { Refusal }
 import ./view { Page }
 
@@ -302,6 +304,72 @@ test "a superscript, a symbol or a zero-width non-joiner only separates words" {
     expect highlighted("reader", `"zeta theory holds"`) == ["f 0-4 6-12 14-19"]
     expect highlighted("reader", "cd") == ["f 24-26"]
     expect search("reader", "abcd").is_empty()
+  })
+}
+
+// ## Upgrades
+
+// The folder data has one commit by an old build, and the server hasn't been started.
+fn with_old_data(changes: [Change], rules: old_build.Rules, scenario: fn()) {
+  scenarios.run(
+    () => {
+      if Env.get("BUILD") != "old" { return main() }
+      old_build.commit(changes, rules) catch e { panic("the old build failed: {e}") }
+      0
+    },
+    autostart: false,
+    () => {
+      expect run_command("BUILD=old").exit_code == 0
+      scenario()
+    },
+  )
+}
+
+fn start_on(folder: Str) { start(["--listen", "127.0.0.1:8090", "--data", folder]) }
+
+fn requests_for(changes: [Change]) -> List<Text> {
+  changes.map(it => if it.body is some(body) { put(it.id, body) } else { "DELETE {it.id}" })
+}
+
+type Name = a | b | c
+
+table Spelling | text: Str {
+  plain        | "hyphen"
+  hyphenated   | "hy\u{ad}phen"
+  formula      | "CO₂"
+  radical      | "\u{2fa6}魚"
+  dotted       | "İstanbul"
+}
+
+data DrawnChange { name: Name, body: List<Spelling>? }
+
+fn DrawnChange.change(self) -> Change {
+  Change { id: @name.name, body: @body.map(body => body.map(it => it.text).join(" ")) }
+}
+
+// Returns the replies to OPEN, to a GET of each id, and to some searches and their pages.
+fn answers(connection: Str) -> List<Text> {
+  queries = ["hyphen co2 金 魚 istanbul", "phen co", `"hyphen co2" "co2 hyphen" 金魚`]
+  requests = ["OPEN", "GET a", "GET b", "GET c"]
+    + queries.flat_map(query => ["SEARCH {query}", "PAGE 0 2", "PAGE 2 2"])
+  requests.map(request => send(connection, request))
+}
+
+test "old data answers as if the same commits had been made to this build" (
+  earlier: List<DrawnChange>,
+  later: List<DrawnChange>,
+) {
+  changes = earlier.map(it => it.change())
+  with_old_data(changes, each(old_build.Rules.all), () => {
+    [upgraded, expected] = arrays.map(["data", "new"], folder => {
+      start_on(folder)
+      if folder == "new" { _ = commit(folder, requests_for(changes)) }
+      before = answers(folder)
+      reply = commit(folder, requests_for(later.map(it => it.change())))
+      before + [reply] + answers(folder)
+    })
+
+    expect upgraded == expected
   })
 }
 
