@@ -6,7 +6,6 @@ SPEC.md is a short brief, so these were decided without the owner.
 - **Is a phrase required just by being quoted?** Here it isn't. `"red fox" den` finds either, and `+"red fox" den` insists on the phrase.
 - **What is a "character" in a highlight?** Here it's a Unicode code point, and not a byte or a UTF-16 unit.
 - **Who may read and write?** Here anyone who can reach the port, since the brief has no accounts.
-- **Should the server check for changed word rules at startup?** Here it doesn't, so after such an upgrade a search can miss older documents with no warning. It could refuse to start, or index them again.
 - **Should a client have a quota?** Here none has. Hundreds of slow searches can delay another client's by nearly 30 seconds, and one old view can hold enough deleted documents that writers get `ERR full`.
 
 ## Rules that must always hold
@@ -17,6 +16,9 @@ SPEC.md is a short brief, so these were decided without the owner.
 5. My transaction is saved whole or not at all, and once it's confirmed, it survives a crash.
 6. A rare word counts for more than a common one, by the frequencies in my view.
 7. After every commit, the index agrees with the documents: their ids, their words' places and frequencies, and their total length.
+8. A word is found, and highlighted whole in the text that I sent, in any of the spellings that README.md lists.
+9. On older data, every answer is the one that I'd get had I made the same commits to this build.
+10. An upgrade loses and changes no document, wherever it's interrupted.
 
 ## Other rules
 **Words**
@@ -35,7 +37,6 @@ SPEC.md is a short brief, so these were decided without the owner.
 **Excerpts**
 - Of passages that weigh the same, the earliest is shown. A word of a phrase is highlighted only where the whole phrase matched.
 - A phrase that's longer than an excerpt is cut between words, and still counts at its full weight. A matched word of over 200 characters is shown whole.
-- If an upgrade changes how words are split, put the documents again. Until then they're found by their old words, and such a hit may have no `excerpt`.
 
 **Transactions and views**
 - A transaction's edits apply in order. Transactions never conflict, and the later commit of an id wins. A replaced document counts as newly put when ties are broken.

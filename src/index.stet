@@ -6,6 +6,7 @@ import ./document { Analysis, Document, Id }
 import ./places { Place }
 import ./query { Phrase }
 import ./refusal { Refusal }
+import ./words
 
 // Documents are numbered in the order that they're put. One that's replaced gets a new number.
 pub type Number = Size
@@ -29,6 +30,11 @@ pub type Index {
   numbers: store.Table<Id, Number> = store.Table(),
   entries: store.Table<Number, Entry> = store.Table(),
   postings: store.Table<(Text, Number), Posting> = store.Table(),
+
+  // The word rules that the documents were indexed by. While that's being done again, it only
+  // holds for those whose numbers are below `stale_from`.
+  word_rules: Text = "",
+  stale_from: Number? = none,
 }
 
 pub Index is store.Tables
@@ -250,13 +256,16 @@ pub fn Index.apply(edit self, edits: Batch) {
     // Removing a word takes as long as adding one, and other commits wait meanwhile.
     removed_words += @remove(next.id())
     if removed_words > batch.max_words { fail Refusal.too_large }
-    if next is :put(analysis) { @insert(analysis) }
+    if next is :put(analysis) {
+      @next_number += 1
+      @insert(@next_number - 1, analysis)
+    }
   }
 
   @version += 1
 }
 
-fn Index.insert(edit self, analysis: Analysis) {
+fn Index.insert(edit self, number: Number, analysis: Analysis) {
   claim if (old self).is_valid() { @is_valid() }
   claim if (old self).is_valid() {
     every id: Id {
@@ -266,8 +275,6 @@ fn Index.insert(edit self, analysis: Analysis) {
   }
 
   Analysis { document, length, places_by_key } = analysis
-  number = @next_number
-  @next_number += 1
   @total_length += length
   @numbers.insert(document.id, number)
   @entries.insert(number, Entry { document, length, keys: on_lines(places_by_key.keys()) })
@@ -351,4 +358,41 @@ fn Index.remove(edit self, id: Id) -> Size {
   @numbers.remove(id)
   @total_length -= entry.length
   entry.length
+}
+
+// ## Indexing again
+
+pub fn Index.is_up_to_date(self) -> Bool { @word_rules == words.rules and @stale_from is none }
+
+// Indexes the next documents by this build's word rules, until it has read `max_bytes` of them.
+// Each keeps its number, and so its place in ties. Work that other rules left half done starts
+// over.
+pub fn Index.reindex_some(edit self, max_bytes: Size) {
+  var number = if @word_rules == words.rules { @stale_from else @next_number } else { 0 }
+  var bytes = 0
+  while number < @next_number and bytes < max_bytes {
+    if @entries.get(number) is some(entry) {
+      bytes += entry.document.bytes()
+      analysis = entry.document.analyze()
+      if not @is_indexed_as(number, entry, analysis) {
+        _ = @remove(entry.document.id)
+        @insert(number, analysis)
+      }
+    }
+
+    number += 1
+  }
+
+  @word_rules = words.rules
+  @stale_from = if number < @next_number { number } else { none }
+}
+
+// A change of rules leaves most documents alone, and comparing is far cheaper than rewriting.
+fn Index.is_indexed_as(self, number: Number, entry: Entry, analysis: Analysis) -> Bool {
+  Analysis { length, places_by_key, .. } = analysis
+  entry.length == length
+    and entry.keys == on_lines(places_by_key.keys())
+    and places_by_key.all(
+      (key, found) => @postings.get((key, number)) == Posting { length, places: found }
+    )
 }

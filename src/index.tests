@@ -23,17 +23,6 @@ test "replacing or deleting a document leaves none of its words behind" {
   expect index.postings.size() == 0 and index.total_length == 0 and index.find("a") is none
 }
 
-// The proofs don't cover such an index, since its postings don't agree with its text.
-test "a document that an older build split differently is found by its old words until it's put" {
-  var index = index_of([put("a", ["red fox"])])
-  _ = index.entries.update(0, (edit entry) => entry.document.fields = fields_of(["redfox"]))
-  hits = View(Frozen.of(copy index)).search(query.parse("fox")).page(0, 10).hits
-  expect hits.size == 1 and hits[0].id == "a" and hits[0].excerpt is none
-
-  apply(edit index, [put("a", ["redfox"])])
-  expect index.postings.all().keys() == [("redfox", 1)] and index.total_length == 1
-}
-
 test "removing a document that has no words leaves the others alone" {
   index = index_of([put("a", ["fox"]), put("blank", ["..."]), delete("blank")])
   expect index.postings.all().keys() == [("fox", 0)] and index.document_count() == 1
@@ -60,4 +49,44 @@ test "a phrase is found where its words follow one another in one field" {
   expect index.search(["red", "fox"])
     == [Found { number: 0, length: 4, count: 2 }, Found { number: 4, length: 4, count: 1 }]
   expect index.search(["red", "panda"]).is_empty()
+}
+
+// ## Indexing again
+
+// Changes a document's text and leaves its postings, as if other rules had split it.
+fn Index.misindex(edit self, number: Number, text: Str) {
+  _ = @entries.update(number, (edit entry) => entry.document.fields = fields_of([text]))
+}
+
+fn stale_index() -> Index {
+  var index =
+    index_of([put("a", ["red fox"]), put("gone", []), put("b", ["red fox"]), delete("gone")])
+  index.misindex(0, "redfox")
+  index.misindex(2, "redfox")
+  index
+}
+
+test "each step carries on from the last, and a document keeps its number" {
+  var index = stale_index()
+  index.reindex_some(1)
+  expect not index.is_up_to_date()
+  expect index.postings.all().keys() == [("fox", 2), ("red", 2), ("redfox", 0)]
+
+  index.reindex_some(1)
+  expect index.is_up_to_date()
+  expect index.postings.all().keys() == [("redfox", 0), ("redfox", 2)]
+  expect index.total_length == 2 and index.version == 1
+  hits = View(Frozen.of(index)).search(query.parse("redfox")).page(0, 10).hits
+  expect hits.map(hit => (hit.id, hit.excerpt?.text)) == [("a", "redfox"), ("b", "redfox")]
+}
+
+test "what a build with other rules indexed is done again, whether or not it finished" {
+  var index = stale_index()
+  index.word_rules = "those of another build"
+  index.stale_from = each(none, some(1))
+  expect not index.is_up_to_date()
+
+  index.reindex_some(1_000)
+  expect index.is_up_to_date()
+  expect index.postings.all().keys() == [("redfox", 0), ("redfox", 2)]
 }

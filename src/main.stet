@@ -9,6 +9,7 @@ import server/listener
 import server/saved_state
 import ./index { database }
 import ./talk
+import ./upgrade
 
 data Options is cli.Cli {
   listen: net.Address,  // where clients connect
@@ -34,6 +35,9 @@ fn main() {
   options = cli.read<Options>("search")
   data: Path = options.data?.path() else "data"
   with saved_state.Store = database.open_in(data, saved_state.Options {}) {
-    database.upkeep().run(() => run_listener(options.listen))
+    database.upkeep().run(() => {
+      upgrade.finish()
+      run_listener(options.listen)
+    })
   }
 }

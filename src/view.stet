@@ -21,7 +21,7 @@ pub type Search { index: Frozen<Index>, sought: List<Sought>, ranking: Ranking }
 // `next` is the offset of the following page, unless this is the last.
 pub data Page is Json { total: Size, hits: List<ShownHit>, next: Size? }
 
-// A hit only lacks an excerpt if it was indexed by a build that split its words differently.
+// Every hit has an excerpt, since the index agrees with the documents' text.
 pub data ShownHit is Json { id: Id, score: F64, excerpt: Excerpt? }
 
 pub fn View.new(take index: Frozen<Index>) -> View { View { index } }

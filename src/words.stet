@@ -1,9 +1,13 @@
-// Splits text into words. Documents, queries and highlights all use these rules, so a change here
-// means that the saved documents have to be put again.
+// Splits text into words. Documents, queries and highlights all use these rules.
 import codec
 import json { Json }
 import sha256
 import unicode
+
+// Names these rules in the saved index. Any edit of this file, or a new version of Unicode, gives
+// them a new name, and the next start then indexes the documents again. So keep every rule here.
+pub const rules: Text = "Unicode {unicode.version}, {codec.hex(sha256.sha256(source))}"
+const source: Str = embed "words.stet"
 
 // A longer key is replaced by its hash, so that a word of any length fits in the index.
 const max_key_size = 128

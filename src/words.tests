@@ -37,6 +37,15 @@ test "no character puts a line break in a key" {
   }
 }
 
+// A rule in another module could change while `rules` stayed the same, and old documents would then
+// be missed. If a new library is needed, see that `rules` covers its version before listing it
+// here.
+test "the rules' name covers all that they depend on" {
+  expect source.lines().filter(line => line.starts_with("import ") or line.starts_with("part "))
+    == ["import codec", "import json \{ Json }", "import sha256", "import unicode"]
+  expect rules.contains(unicode.version) and rules.contains(codec.hex(sha256.sha256(source)))
+}
+
 // ## Spellings
 
 // Generated text seldom has these side by side. The jamo and the kana compose with what follows.

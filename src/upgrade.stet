@@ -1,0 +1,24 @@
+// Brings the saved index up to this build's word rules.
+import server/rules
+import ./index { database }
+
+// How much text one step indexes. Each is saved by itself, so it needs little memory, and a start
+// that's killed has only its last step to do again.
+const step_bytes = 64 << 10
+
+pub fn finish() {
+  if database.state().is_up_to_date() { return }
+
+  // A new store has only to record the rules.
+  count = database.state().document_count()
+  if count > 0 {
+    Log.line("indexing the documents again by new word rules, {count} in all")
+  }
+
+  while not database.state().is_up_to_date() { take_step() }
+  if count > 0 { Log.line("the index is up to date") }
+}
+
+fn take_step() {
+  database.change(rules.no_caller(), (index, _) => index.reindex_some(step_bytes))
+}
