@@ -73,7 +73,7 @@ Any `ERR` during a transaction spoils it, and its COMMIT then saves nothing. If 
 The index is kept in memory, up to the limit in `STET_MEMORY`. On four cores, 100,000 documents of 150 words took 500 MB, 77 s to index and 6 s to load again. A search for a word that's in nearly all of them took 25 ms, and a page of 100 hits took 3 ms.
 
 ## Upgrades
-The data records which word rules it was indexed by. If those aren't this build's, the server logs that it's indexing the documents again, and does so before it listens. Ids, text, the order of ties and `version` stay as they were. If it's killed meanwhile, the next start carries on.
+The data records which word rules it was indexed by. If those aren't this build's, the server logs that it's indexing the documents again, and does so before it listens. Ids, text, the order of ties and `version` stay as they were. If it's killed meanwhile, the next start carries on. If memory or the disk runs out, it logs why and exits with a failure, and no document is lost.
 
 The rules are named by a hash of src/words.stet and the version of Unicode, so there's no number to remember to raise. Any edit of that file counts, even of a comment, but only documents whose words differ are rewritten.
 

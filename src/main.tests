@@ -3,7 +3,8 @@ import arrays
 import json
 import tasks
 import server/scenarios {
-  close, power_loss, run_command, set_disk_fault, start, wait, write_bytes, write_bytes_until,
+  becomes_true, checkpoint, close, power_loss, run_command, set_disk_fault, start, start_command,
+  wait, write_bytes, write_bytes_until,
 }
 import ./old_build { Change }
 import ./refusal { Refusal }
@@ -370,6 +371,58 @@ test "old data answers as if the same commits had been made to this build" (
     })
 
     expect upgraded == expected
+  })
+}
+
+// The padding makes the upgrade take three steps.
+fn padded_changes() -> List<Change> {
+  padding = ".".repeat(64 << 10)
+  [
+    Change { id: "c", body: "hy\u{ad}phen{padding}" },
+    Change { id: "b", body: "hyphen{padding}" },
+    Change { id: "a", body: "hy\u{ad}phen" },
+  ]
+}
+
+fn check_upgraded() {
+  expect send("reader", "OPEN") == `OK {"version":1,"documents":3}`
+  expect highlighted("reader", "hyphen") == ["c 0-7", "b 0-6", "a 0-7"]
+  for change in padded_changes() {
+    expect send("reader", "GET {change.id}") == "OK \{\"body\":\"{change.body else ""}\"}"
+  }
+
+  since = checkpoint()
+  power_loss()
+  start_on("data")
+  expect not since.was_logged("indexing")
+}
+
+test "whatever interrupts an upgrade, it's finished by the next start, and no document changes" {
+  with_old_data(padded_changes(), :by_spaces, () => {
+    since = checkpoint()
+    simulate(() => start_on("data"))
+
+    // A simulation may start the server late, after start has returned.
+    expect becomes_true(1m, () => since.output().contains("listening"))
+    check_upgraded()
+  })
+}
+
+test "an upgrade that fills the disk says so and fails, and is finished once there's room" {
+  with_old_data(padded_changes(), :by_spaces, () => {
+    since = checkpoint()
+    set_disk_fault(:slow(1s))
+    server = start_command("--listen 127.0.0.1:8090")
+    expect becomes_true(1m, () => server.stderr().contains("indexing the documents again"))
+    set_disk_fault(:full)
+    expect server.wait_for_exit(1m) == 1
+    expect server.stdout().is_empty()
+    expect server.stderr().contains("can't finish indexing") and server.stderr().contains("full")
+
+    set_disk_fault(:ok)
+    start_on("data")
+    expect since.was_logged("the index is up to date")
+    check_upgraded()
   })
 }
 

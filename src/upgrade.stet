@@ -15,10 +15,12 @@ pub fn finish() {
     Log.line("indexing the documents again by new word rules, {count} in all")
   }
 
-  while not database.state().is_up_to_date() { take_step() }
-  if count > 0 { Log.line("the index is up to date") }
-}
+  while not database.state().is_up_to_date() {
+    database.change(rules.no_caller(), (index, _) => index.reindex_some(step_bytes)) catch failure {
+      Log.line("can't finish indexing, but no document is lost, and the next start will carry on")
+      fail failure
+    }
+  }
 
-fn take_step() {
-  database.change(rules.no_caller(), (index, _) => index.reindex_some(step_bytes))
+  if count > 0 { Log.line("the index is up to date") }
 }

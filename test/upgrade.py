@@ -38,6 +38,10 @@ MANY = [
 ]
 
 
+# The radicals made no words then. Now each of these has more than a transaction may add.
+DENSE = [{f"d{i}": {"body": "\u2fa6" * 349_000}} for i in range(6)]
+
+
 def unpack(name):
     shutil.rmtree("data", ignore_errors=True)
     with tarfile.open(pathlib.Path(__file__).parent / "old" / f"{name}.tar.xz") as archive:
@@ -113,6 +117,20 @@ def killed_partway():
     finishes_as(expected, MANY, QUERIES)
 
 
+def short_of_memory():
+    unpack("dense")
+    with launched(STET_MEMORY="32M") as process:
+        assert process.wait(timeout=60) == 1 and process.stdout.read() == b""
+        assert "can't finish indexing" in process.log() and "memory is full" in process.log()
+
+    with server():
+        opened, found, [hits] = answers(DENSE, ["金"])
+        assert opened == {"version": 6, "documents": 6}
+        assert found == [fields for commit in DENSE for fields in commit.values()]
+        assert [hit["id"] for hit in hits] == [f"d{i}" for i in range(6)]
+
+
 if __name__ == "__main__":
     three_documents()
     killed_partway()
+    short_of_memory()
