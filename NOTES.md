@@ -41,6 +41,7 @@ SPEC.md is a short brief, so these were decided without the owner.
 **Transactions and views**
 - A transaction's edits apply in order. Transactions never conflict, and the later commit of an id wins. A replaced document counts as newly put when ties are broken.
 - COMMIT ends the transaction even if it's refused. An empty commit still makes a new version.
+- An upgrade keeps a document even if it now has more words than a transaction may add. Deleting or replacing it counts as removing 250,000.
 - A document with a repeated field name, or half a surrogate pair, is refused.
 - A view doesn't see its own connection's later commits either.
 - OPEN, CLOSE and a refused SEARCH each end the current search. A page past the end is empty.

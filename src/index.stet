@@ -253,8 +253,9 @@ pub fn Index.apply(edit self, edits: Batch) {
       }
     }
 
-    // Removing a word takes as long as adding one, and other commits wait meanwhile.
-    removed_words += @remove(next.id())
+    // Removing a word takes as long as adding one, and other commits wait meanwhile. New word
+    // rules can take one document over the limit, and it still has to be possible to remove that.
+    removed_words += min(@remove(next.id()), batch.max_words)
     if removed_words > batch.max_words { fail Refusal.too_large }
     if next is :put(analysis) {
       @next_number += 1

@@ -90,3 +90,15 @@ test "what a build with other rules indexed is done again, whether or not it fin
   expect index.is_up_to_date()
   expect index.postings.all().keys() == [("redfox", 0), ("redfox", 2)]
 }
+
+test "a document that has gained more words than a commit may remove can be deleted by itself" {
+  var index = index_of([put("long", []), put("short", ["a"])])
+  index.misindex(0, "\u{2fa6}".repeat(250_001))
+  index.reindex_some(1 << 20)
+  expect index.total_length == 250_002
+
+  var draft = copy index
+  expect apply(edit draft, [delete("long"), delete("short")]) fails :too_large
+  apply(edit index, [each(delete("long"), put("long", []))])
+  expect index.total_length == 1
+}

@@ -128,6 +128,7 @@ def short_of_memory():
         assert opened == {"version": 6, "documents": 6}
         assert found == [fields for commit in DENSE for fields in commit.values()]
         assert [hit["id"] for hit in hits] == [f"d{i}" for i in range(6)]
+        assert Client().commit({"d0": None}) == {"version": 7, "documents": 5}
 
 
 if __name__ == "__main__":
