@@ -22,5 +22,9 @@ pub fn finish() {
     }
   }
 
-  if count > 0 { Log.line("the index is up to date") }
+  if count == 0 { return }
+  Log.line("the index is up to date")
+
+  // The journal has each rewritten document twice, which would slow every later start.
+  database.erase_removed_data() catch failure { Log.line("can't compact the data yet: {failure}") }
 }
