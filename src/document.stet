@@ -91,6 +91,7 @@ pub type Analysis {
   claim @length == @document.length()
   claim every key, listed in @places_by_key { @document.has_word_just_at(key, listed) }
   claim every key: Text { @places_by_key.has(key) == @document.has_word(key) }
+  claim (@length > 0) == (@places_by_key.size > 0)
 
 pub fn Document.analyze(self) -> Analysis {
   claim result.document == self

@@ -47,6 +47,7 @@ pub Index is saved_state.Stored {
     )
 
     proved require if before.is_valid() { after.is_valid() }
+    proved require if before.is_valid_so_far() { after.is_valid_so_far() }
   }
 }
 
@@ -58,10 +59,25 @@ pub fn Index.new() -> Index { Index {} }
 
 // **The index.** The ids, the postings and the total length all agree with the documents' text.
 pub spec fn Index.is_valid(self) -> Bool {
-  @are_ids_valid() and @are_postings_valid() and @are_frequencies_valid() and @is_length_valid()
+  @is_consistent() and every number: Number { @agrees_with_text(number) }
 }
 
-pub proof fn new_index_is_valid() { claim Index {}.is_valid() }
+// The same, for just the documents that the index says were indexed by this build's rules.
+spec fn Index.is_valid_so_far(self) -> Bool {
+  @is_consistent() and every number: Number {
+    if number < @first_stale() { @agrees_with_text(number) }
+  }
+}
+
+pub proof fn new_index_is_valid() { claim Index {}.is_valid() and Index {}.is_valid_so_far() }
+
+// The tables agree with one another. This doesn't depend on the word rules, so it's all that's
+// supposed of another build's data.
+spec fn Index.is_consistent(self) -> Bool {
+  @are_ids_valid()
+    and @are_postings_listed()
+    and @total_length == @entries.sum(entry => entry.length)
+}
 
 // Each id leads to a document with that id, and each document is the one that its id leads to.
 spec fn Index.are_ids_valid(self) -> Bool {
@@ -77,37 +93,75 @@ spec fn Index.are_ids_valid(self) -> Bool {
     }
 }
 
-// A document has a posting for each of its words, and there are no others.
-spec fn Index.are_postings_valid(self) -> Bool {
-  every key: Text {
+// The postings are just those that the entries name.
+spec fn Index.are_postings_listed(self) -> Bool {
+  (every key: Text {
     every number: Number {
+      (@postings.row((key, number)) is not none)
+        == (@entries.row(number) is some(entry) and entry.lists(key))
+    }
+  }) and every key: Text { @postings.count_in(:under(key)) == @documents_listing(key) }
+}
+
+spec fn Index.documents_listing(self, key: Text) -> Int {
+  @entries.sum(entry => if entry.lists(key) { 1 } else { 0 })
+}
+
+spec fn Entry.lists(self, key: Text) -> Bool { @length > 0 and @keys.parts('\n').has(key) }
+
+// A document has its right length, and a posting for each of its words, and no others.
+spec fn Index.agrees_with_text(self, number: Number) -> Bool {
+  (if @entries.row(number) is some(entry) { entry.length == entry.document.length() })
+    and every key: Text {
       is_posting_valid(@postings.row((key, number)), key, @entries.row(number))
     }
-  }
 }
 
 spec fn is_posting_valid(row: Posting?, key: Text, owner: Entry?) -> Bool {
   match (row, owner) {
-    (some(posting), some(entry)) => posting.length == entry.length
-      and entry.document.has_word_just_at(key, posting.places)
-      and entry.keys.parts('\n').has(key)
+    (some(posting), some(entry)) =>
+      posting.length == entry.length and entry.document.has_word_just_at(key, posting.places)
     (some(_), none) => false
     (none, some(entry)) => not entry.document.has_word(key)
     (none, none) => true
   }
 }
 
-spec fn Index.are_frequencies_valid(self) -> Bool {
-  every key: Text { @postings.count_in(:under(key)) == @documents_with(key) }
-}
-
 pub spec fn Index.documents_with(self, key: Text) -> Int {
   @entries.sum(entry => if entry.document.has_word(key) { 1 } else { 0 })
 }
 
-spec fn Index.is_length_valid(self) -> Bool {
-  @total_length == @entries.sum(entry => entry.length) and every number: Number {
-    if @entries.row(number) is some(entry) { entry.length == entry.document.length() }
+proof fn Index.lists_are_counted(self, key: Text) {
+  claim if @is_valid() { @documents_listing(key) == @documents_with(key) }
+
+  rows = @entries.contents().entry_list()
+  prove @documents_listing(key) == rows.sum(row => if row.value.lists(key) { 1 } else { 0 }) by {
+    unfold @entries.sum(entry => if entry.lists(key) { 1 } else { 0 }) 3
+  }
+
+  prove @documents_with(key)
+      == rows.sum(row => if row.value.document.has_word(key) { 1 } else { 0 }) by {
+    unfold @entries.sum(entry => if entry.document.has_word(key) { 1 } else { 0 }) 3
+  }
+
+  if @is_valid() {
+    prove every row in rows { row.value.lists(key) == row.value.document.has_word(key) } by {
+      prove @entries.contents().get(row.key) == row.value
+      prove @entries.row(row.key) == row.value
+    }
+
+    sum_same(
+      rows,
+      row => if row.value.lists(key) { 1 } else { 0 },
+      row => if row.value.document.has_word(key) { 1 } else { 0 },
+    )
+  }
+}
+
+// Whether the tables are still consistent, and no document has stopped agreeing with its text.
+spec fn Index.is_as_valid_as(self, earlier: Index) -> Bool {
+  @is_consistent() and every number: Number {
+    if earlier.agrees_with_text(number) { @agrees_with_text(number) }
   }
 }
 
@@ -139,6 +193,7 @@ pub fn Index.document(self, number: Number) -> Document {
 pub fn Index.frequency(self, key: Str) -> Int {
   claim if @is_valid() { result == @documents_with(key) }
 
+  proof @lists_are_counted(key)
   @postings.count_under(key)
 }
 
@@ -236,7 +291,7 @@ spec fn after_edits(had: Document?, id: Id, edits: [Edit]) -> Document? {
 
 // Makes a batch's edits in order, as the next version. If this fails, discard the Index.
 pub fn Index.apply(edit self, edits: Batch) {
-  claim if (old self).is_valid() { @is_valid() }
+  claim if (old self).is_consistent() { @is_as_valid_as(old self) }
 
   // **Transactions.** Every edit is made, and no other document changes.
   claim if succeeds and (old self).is_valid() {
@@ -247,8 +302,8 @@ pub fn Index.apply(edit self, edits: Batch) {
 
   var removed_words = 0
   for done, next in edits.edits {
-    invariant if (old self).is_valid() {
-      @is_valid() and every id: Id {
+    invariant if (old self).is_consistent() {
+      @is_as_valid_as(old self) and every id: Id {
         @named(id) == after_edits((old self).named(id), id, edits.edits[..done])
       }
     }
@@ -267,13 +322,12 @@ pub fn Index.apply(edit self, edits: Batch) {
 }
 
 fn Index.insert(edit self, number: Number, analysis: Analysis) {
-  claim if (old self).is_valid() { @is_valid() }
-  claim if (old self).is_valid() {
-    every id: Id {
-      @named(id)
-        == if id == analysis.document.id { some(analysis.document) } else { (old self).named(id) }
-    }
-  }
+  require number < @next_number
+  claim if (old self).is_consistent() { @is_as_valid_as(old self) and @agrees_with_text(number) }
+  claim @numbers.differs_only_at(old @numbers, analysis.document.id)
+    and @entries.differs_only_at(old @entries, number)
+    and @numbers.row(analysis.document.id) == number
+    and @at(number) == analysis.document
 
   Analysis { document, length, places_by_key } = analysis
   @total_length += length
@@ -305,18 +359,17 @@ fn Index.insert(edit self, number: Number, analysis: Analysis) {
 // A key that had a line break would be read back as two, and its posting would never be removed.
 fn on_lines(keys: [Text]) -> Text {
   require keys.all(key => not key.has('\n'))
-  claim every key in keys { result.parts('\n').has(key) }
+  claim if keys.size > 0 { result.parts('\n') == keys }
 
   keys.join("\n")
 }
 
 // Returns how many words the document had, which is 0 if there wasn't one.
 fn Index.remove(edit self, id: Id) -> Size {
-  claim if (old self).is_valid() { @is_valid() }
-  claim if (old self).is_valid() {
-    every other: Id {
-      @named(other) == if other == id { none } else { (old self).named(other) }
-    }
+  claim if (old self).is_consistent() { @is_as_valid_as(old self) }
+  claim @numbers.differs_only_at(old @numbers, id) and @numbers.row(id) is none
+  claim every number: Number {
+    @at(number) == if (old @numbers).row(id) == number { none } else { (old self).at(number) }
   }
 
   number = @numbers.get(id) else return 0
@@ -347,11 +400,10 @@ fn Index.remove(edit self, id: Id) -> Size {
     @postings.remove((key, number))
   }
 
-  // It had a posting for each of its words, and for no other.
-  prove if (old self).is_valid() {
+  // It had a posting for each key that it lists, and for no other.
+  prove if (old self).is_consistent() {
     every key: Text {
-      (keys.has(key) and (old @postings).row((key, number)) is not none)
-        == entry.document.has_word(key)
+      (keys.has(key) and (old @postings).row((key, number)) is not none) == entry.lists(key)
     }
   }
 
@@ -365,22 +417,39 @@ fn Index.remove(edit self, id: Id) -> Size {
 
 pub fn Index.is_up_to_date(self) -> Bool { @word_rules == words.rules and @stale_from is none }
 
+fn Index.first_stale(self) -> Number {
+  if @word_rules == words.rules { @stale_from else @next_number } else { 0 }
+}
+
+spec fn Index.has_same_documents_as(self, earlier: Index) -> Bool {
+  (every number: Number { @at(number) == earlier.at(number) })
+    and every id: Id { @numbers.row(id) == earlier.numbers.row(id) }
+}
+
 // Indexes the next documents by this build's word rules, until it has read `max_bytes` of them.
 // Each keeps its number, and so its place in ties. Work that other rules left half done starts
 // over.
 pub fn Index.reindex_some(edit self, max_bytes: Size) {
-  var number = if @word_rules == words.rules { @stale_from else @next_number } else { 0 }
-  var bytes = 0
+  // **Upgrades.** No document is lost, changed or moved, and the version stays as it was.
+  claim if (old self).is_consistent() { @has_same_documents_as(old self) }
+  claim @version == old @version and @next_number == old @next_number
+
+  // However often it was interrupted, an index that says it's up to date agrees with the text.
+  claim if (old self).is_consistent() { @is_as_valid_as(old self) }
+  claim if (old self).is_valid_so_far() {
+    @is_valid_so_far() and if @is_up_to_date() { @is_valid() }
+  }
+
+  first = @first_stale()
+  var number = first, bytes = 0
   while number < @next_number and bytes < max_bytes {
-    if @entries.get(number) is some(entry) {
-      bytes += entry.document.bytes()
-      analysis = entry.document.analyze()
-      if not @is_indexed_as(number, entry, analysis) {
-        _ = @remove(entry.document.id)
-        @insert(number, analysis)
+    invariant if (old self).is_consistent() {
+      @has_same_documents_as(old self) and @is_as_valid_as(old self) and every done: Number {
+        if first <= done < number { @agrees_with_text(done) }
       }
     }
 
+    bytes += @reindex(number)
     number += 1
   }
 
@@ -388,12 +457,37 @@ pub fn Index.reindex_some(edit self, max_bytes: Size) {
   @stale_from = if number < @next_number { number } else { none }
 }
 
+// Returns how many bytes the document has, which is 0 if none has that number any longer.
+fn Index.reindex(edit self, number: Number) -> Int {
+  claim if (old self).is_consistent() {
+    @has_same_documents_as(old self) and @is_as_valid_as(old self) and @agrees_with_text(number)
+  }
+
+  entry = @entries.get(number) else return 0
+  analysis = entry.document.analyze()
+  if not @is_indexed_as(number, entry, analysis) {
+    _ = @remove(entry.document.id)
+    @insert(number, analysis)
+  }
+
+  entry.document.bytes()
+}
+
 // A change of rules leaves most documents alone, and comparing is far cheaper than rewriting.
 fn Index.is_indexed_as(self, number: Number, entry: Entry, analysis: Analysis) -> Bool {
+  claim if result
+      and @is_consistent()
+      and @entries.row(number) == entry
+      and entry.document == analysis.document {
+    @agrees_with_text(number)
+  }
+
   Analysis { length, places_by_key, .. } = analysis
-  entry.length == length
-    and entry.keys == on_lines(places_by_key.keys())
-    and places_by_key.all(
-      (key, found) => @postings.get((key, number)) == Posting { length, places: found }
-    )
+  if entry.length != length or entry.keys != on_lines(places_by_key.keys()) { return false }
+  for key, found in places_by_key {
+    posting = @postings.get((key, number)) else return false
+    if posting.length != length or posting.places != found { return false }
+  }
+
+  true
 }

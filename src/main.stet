@@ -31,6 +31,9 @@ fn run_listener(address: net.Address) {
 // The exit code is 2 for a bad option, 3 if the data is in use, 4 if it's damaged, and 1 for any
 // other failure.
 fn main() {
+  // No client is served until the index is by this build's word rules.
+  claim before run_listener(_) { upgrade.finish returned _ }
+
   system.private_file_modes()  // so that this machine's other users can't read what it saves
   options = cli.read<Options>("search")
   data: Path = options.data?.path() else "data"

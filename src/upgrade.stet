@@ -1,12 +1,14 @@
 // Brings the saved index up to this build's word rules.
 import server/rules
-import ./index { database }
+import ./index { database, Index }
 
 // How much text one step indexes. Each is saved by itself, so it needs little memory, and a start
 // that's killed has only its last step to do again.
 const step_bytes = 64 << 10
 
 pub fn finish() {
+  claim if succeeds { last Index.is_up_to_date returned true }
+
   if database.state().is_up_to_date() { return }
 
   // A new store has only to record the rules.
