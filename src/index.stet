@@ -131,6 +131,7 @@ pub spec fn Index.documents_with(self, key: Text) -> Int {
   @entries.sum(entry => if entry.document.has_word(key) { 1 } else { 0 })
 }
 
+// So counting the postings under a key counts the documents that have the word.
 proof fn Index.lists_are_counted(self, key: Text) {
   claim if @is_valid() { @documents_listing(key) == @documents_with(key) }
 

@@ -95,6 +95,12 @@ pub fn rank(index: Index, query: Query) -> Ranking {
   }
 
   required = query.sought.count(term => term.role is :required)
+  prove every number: Number {
+    if index.at(number) is some(document) and query.matches(document) {
+      has_any(index, number, query.sought) and required_in(index, number, query.sought) == required
+    }
+  }
+
   tallies.retain((_, tally) => tally.required == required)
   in_order(tallies)
 }
