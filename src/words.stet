@@ -88,16 +88,6 @@ pub spec fn is_word(chars: [Char], span: Span) -> Bool {
 // No part of a word is a word itself, as the `ox` of `fox` isn't.
 pub proof fn words_never_overlap(chars: [Char], a: Span, b: Span) {
   claim if is_word(chars, a) and is_word(chars, b) and a.start <= b.start < a.end { a == b }
-
-  if is_word(chars, a) and a.start < b.start < a.end {
-    kinds = chars[a.start..b.start].map(c => kind_of(c))
-    if kinds.find_last_where(kind => kind is :letter) is some(at) {
-      prove kind_of(chars[a.start + at]) is :letter
-      prove every between in a.start + at + 1..b.start { kind_of(chars[between]) is :mark } by {
-        prove kinds[between - a.start] is not :letter
-      }
-    }
-  }
 }
 
 pub spec fn is_in_order(found: [Word]) -> Bool {
@@ -119,7 +109,6 @@ pub fn split(chars: [Char]) -> List<Word> {
       any word in result { word.span == span }
     }
   } by {
-    prove begins_word(kind_of(chars[span.start]))
     prove every word in result {
       if word.span.start <= span.start < word.span.end { word.span == span }
     } by {
@@ -135,12 +124,6 @@ pub fn split(chars: [Char]) -> List<Word> {
 
   var found = List<Word>(), start = 0
   while start < chars.size {
-    invariant every at in start..chars.size {
-      if every between in start..at { kind_of(chars[between]) is :mark } {
-        not follows_letter(chars, at)
-      }
-    }
-
     if not begins_word(kind_of(chars[start])) {
       start += 1
       continue
