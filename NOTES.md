@@ -1,12 +1,7 @@
 # Notes
 
 ## Open questions
-SPEC.md is a short brief, so these were decided without the owner.
-- **Should a view outlive its connection?** Here a session is one connection, with one view at a time. A client that reconnects opens a new view, and starts its paging again.
-- **Is a phrase required just by being quoted?** Here it isn't. `"red fox" den` finds either, and `+"red fox" den` insists on the phrase.
-- **What is a "character" in a highlight?** Here it's a Unicode code point, and not a byte or a UTF-16 unit.
-- **Who may read and write?** Here anyone who can reach the port, since the brief has no accounts.
-- **Should a client have a quota?** Here none has. Hundreds of slow searches can delay another client's by nearly 30 seconds, and one old view can hold enough deleted documents that writers get `ERR full`.
+None.
 
 ## Rules that must always hold
 1. Paging through a search shows me every matching document once, and nothing else.
@@ -23,7 +18,7 @@ SPEC.md is a short brief, so these were decided without the owner.
 ## Other rules
 **Words**
 - Compatible forms of a letter or digit match, so `ﬁn` is `fin` and `Straße` is `STRASSE`. Accents count, so `cafe` doesn't find `café`. There's no stemming, and there are no stop words.
-- Text is split into words before they're compared, so forms that split differently don't match. `²` and `㎏` only separate words, and Thai `ำ` differs from its two parts.
+- Text is split into words before they're compared, so forms that split differently don't match, apart from those that README.md lists.
 - A dot (U+0307) straight above any form of `i` is ignored, even on `ı` or `İ`, or with another accent below. A dot above another accent counts.
 - In Chinese, Japanese, Thai, Lao, Khmer and Burmese, each character counts as a word, with its marks.
 - Punctuation only separates words, so a phrase matches across a comma or a full stop.
@@ -32,6 +27,7 @@ SPEC.md is a short brief, so these were decided without the owner.
 **Queries**
 - A term that splits into several words, such as `e-mail` or `東京`, is a phrase even without quotes.
 - A term with no words, such as `&` or a lone `-`, is ignored. A query with nothing left to seek is refused, and so is one that only excludes.
+- A `+` or `-` counts only as a term's very first character, so even an invisible one before it makes it punctuation.
 - A term that's repeated counts once. Curly double quotes work as straight ones do.
 
 **Excerpts**
@@ -47,5 +43,4 @@ SPEC.md is a short brief, so these were decided without the owner.
 - OPEN, CLOSE and a refused SEARCH each end the current search. A page past the end is empty.
 - `ERR interrupted` and `ERR full` leave the view as it was, and a PAGE that got either can be asked for again.
 - After the disk fails to sync, commits get `ERR not_saved` until it works again, while reading goes on.
-- A view never expires while its connection is in use, and it keeps replaced and deleted documents in memory.
 - When memory is short, PUT gets `ERR full`, and so does any other request that needs more than is left. Small reads go on, and so does deleting, though a transaction may be held to 100 edits. If there's no room even to receive a line or to send its reply, the connection is closed.

@@ -5,7 +5,7 @@ A full-text search server over TCP. Writers commit batches of documents in trans
     stet build
     tmp/main --listen 127.0.0.1:7700 --data data
 
-There's no sign-in or encryption, so listen only where every client is trusted.
+There's no sign-in, encryption or quota, so listen only where every client is trusted. One client's slow searches can delay another's by nearly 30 seconds.
 
 ## A session
 Run this in bash, while the server is up:
@@ -48,13 +48,18 @@ A request is one line of UTF-8, and so is its reply: `OK`, `OK` and some JSON, o
 
 Any `ERR` during a transaction spoils it, and its COMMIT then saves nothing. If a COMMIT gets `ERR maybe_saved` or no reply, it was saved either whole or not at all.
 
-**Queries.** A term is a `word` or a `"quoted phrase"`. `+` before it requires it, and `-` excludes it. A document matches if it has every required term, no excluded one, and at least one term that isn't excluded.
+A view ends with its connection, and has no greatest age. It keeps replaced and deleted documents in memory, so one old view can leave writers with `ERR full`.
+
+If something else cuts a data file short after a crash, the commits that were cut off are lost. The server logs a line, and starts without them.
+
+**Queries.** A term is a `word` or a `"quoted phrase"`. `+` before it requires it, and `-` excludes it. Without either it's optional, even if it's quoted. A document matches if it has every required term, no excluded one, and at least one term that isn't excluded.
 
 **Words.** A word is a run of letters and digits, and its case is ignored. These rules are the same in documents and queries.
 - A soft hyphen (U+00AD), a zero-width joiner (U+200D), a word joiner (U+2060) or a variation selector (U+FE00 to U+FE0F, U+E0100 to U+E01EF) belongs to the word that it follows, if any, and is ignored when words are compared. Highlights cover it, and offsets count it.
 - The subscripts `₀` to `₉` count as the digits, so `CO2` finds `CO₂`.
 - A Kangxi radical (U+2F00 to U+2FD5) counts as its compatible form, so `金魚` finds `⾦魚`.
 - `i`, `I`, `ı` and `İ` all match, also where the dot is written as U+0307. Other accents count.
+- Superscripts such as `²` may be footnote marks, so they only separate words. So do symbols such as `™` and `㎏`, the zero-width space and the zero-width non-joiner. Thai `ำ` doesn't match its two parts.
 
 **Ranking** is by BM25, with the view's word frequencies and document lengths. A phrase weighs as much as its words together. Ties go to the document that was put earlier.
 
@@ -75,6 +80,8 @@ The index is kept in memory, up to the limit in `STET_MEMORY`. On four cores, 10
 ## Upgrades
 The data records which word rules it was indexed by. If those aren't this build's, the server logs that it's indexing the documents again, and does so before it listens. Ids, text, the order of ties and `version` stay as they were. If it's killed meanwhile, the next start carries on. If memory or the disk runs out, it logs why and exits with a failure, and no document is lost.
 
+For the 100,000 documents above, that start took 34 s when one in a hundred had different words, and 137 s when all of them did. It needed about as much memory as serving them, and the next start took 5 s. Leave room on the disk for about two more copies of the data.
+
 The rules are named by a hash of src/words.stet and the version of Unicode, so there's no number to remember to raise. Any edit of that file counts, even of a comment, but only documents whose words differ are rewritten.
 
 A build from before the rules were recorded won't start on upgraded data, so copy the folder first if you may want to go back.
@@ -82,6 +89,7 @@ A build from before the rules were recorded won't start on upgraded data, so cop
 ## How sure it is
 **Proved**
 - **The index.** It starts out agreeing with the documents, and every commit keeps it so. Each id leads to one document, each word is listed at exactly its fields and positions, and the words' frequencies and the total length are right.
+- **Upgrades.** Indexing again loses and changes no document, and keeps each one's id, its place in ties and `version`. No client is served until the index is marked as up to date, and however often the work was interrupted, an index that's so marked agrees with the documents by this build's word rules. That the work comes to an end, and what's logged, are only tested.
 - **Paging.** A search's hits are the ids of exactly the view's matching documents, once each. No hit comes before one with a higher score. Each page has the next of those ids, and says where the rest begin. The scores themselves, including that a rare word counts for more, are only tested. So is reading the query's text as terms, and that a tie goes to the earlier PUT.
 - **Phrases.** A document has a phrase exactly when its words follow one another in the text of one field. How many times it's there, which affects the score, is only tested.
 - **Highlights.** Every hit has an excerpt, which is one of its document's fields' own text. It cuts no word in two, and is over 200 characters only if it's a single word. Its highlights are exactly the words in it that belong to a whole match, once each and in order, and there's at least one. Each covers a whole word, and never the `ox` of `fox`. That the excerpt is the best one is only tested.
@@ -92,10 +100,12 @@ A build from before the rules were recorded won't start on upgraded data, so cop
 **Where the proofs stop**
 - They're about the answers that are given. That a valid request gets one, and isn't refused or ended by a panic or a lack of memory, is only tested. So is reading a line as a command, passing its arguments on, and writing the reply as JSON.
 - Which characters count as letters, and which spellings as the same word, are only tested.
-- They take the store's word for what its tables do. They also suppose that the saved documents were indexed by a build that splits words as this one does, which nothing checks at startup.
+- They take the store's word for what its tables do. They also suppose that another build's tables agree with one another, and that builds whose word rules have the same name split words alike. A test checks that src/words.stet takes no rule from another of the project's files.
 
 **Checked on every commit:** there are as many documents as ids, and no word's key has a line break, which would keep it from being removed.
 
 **Checked by the compiler:** the code that searches and pages can read only the snapshot that it was given, and only OPEN and COMMIT reach the store.
 
 **Tested:** matches, scores, order and excerpts are compared with a slow model on generated documents. It draws scripts with and without spaces, quoted and unquoted phrases, and words and phrases that are longer than an excerpt. Commits are tried under simulated crashes, power failures, failed syncs and full disks, and PUT, SEARCH and PAGE are each interrupted. The scripts in test/ page through the built server while other clients rewrite it, send it the largest requests, try each kind of request with its memory full, and run a search into its time limit.
+
+Upgrades are compared with a new server that's given the same commits, on generated data and on folders that the earlier build wrote. They're tried under the same faults as commits, and with too little memory. slow/upgrade.py, which the gate doesn't run, kills and finishes one of 100,000 documents.

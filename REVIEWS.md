@@ -16,3 +16,5 @@
 - **A view ends with its connection.** That can still happen through a lack of memory: with a limit of 192 MB and 30 PUTs of 750 KB at once, two connections were dropped while their lines were read, in one run of thirteen. The alternative is a view that a client can resume by a token.
 - **No sign-in.** Anyone who can reach the port can read or delete everything.
 - **A data file that's cut short after a crash** is taken for an unfinished write. The store logs a line, and starts without the commits that were cut off. It refuses to start if a bit is changed, or the file is emptied.
+
+The owner has since settled all of these, and README.md gives the rules and limits.
