@@ -1,5 +1,4 @@
 // These tests run the real main on a simulated network, disk and clock.
-import arrays
 import json
 import tasks
 import server/scenarios {
@@ -362,7 +361,7 @@ test "old data answers as if the same commits had been made to this build" (
 ) {
   changes = earlier.map(it => it.change())
   with_old_data(changes, each(old_build.Rules.all), () => {
-    [upgraded, expected] = arrays.map(["data", "new"], folder => {
+    replies = ["data", "new"].map(folder => {
       start_on(folder)
       if folder == "new" { _ = commit(folder, requests_for(changes)) }
       before = answers(folder)
@@ -370,7 +369,7 @@ test "old data answers as if the same commits had been made to this build" (
       before + [reply] + answers(folder)
     })
 
-    expect upgraded == expected
+    expect replies[0] == replies[1]
   })
 }
 
