@@ -124,6 +124,13 @@ pub fn split(chars: [Char]) -> List<Word> {
 
   var found = List<Word>(), start = 0
   while start < chars.size {
+    // It never stops in the middle of a word, so the next letter begins one.
+    invariant every at in start..chars.size {
+      if every between in start..at { kind_of(chars[between]) is :mark } {
+        not follows_letter(chars, at)
+      }
+    }
+
     if not begins_word(kind_of(chars[start])) {
       start += 1
       continue
