@@ -89,7 +89,7 @@ A build from before the rules were recorded won't start on upgraded data, so cop
 ## How sure it is
 **Proved**
 - **The index.** It starts out agreeing with the documents, and every commit keeps it so. Each id leads to one document, each word is listed at exactly its fields and positions, and the words' frequencies and the total length are right.
-- **Upgrades.** Indexing again loses and changes no document, and keeps each one's id, its place in ties and `version`. No client is served until the index is marked as up to date, and however often the work was interrupted, an index that's so marked agrees with the documents by this build's word rules. That the work comes to an end, and what's logged, are only tested.
+- **Upgrades.** No step of indexing again loses a document, or changes its id, its text, its place in ties or `version`. No client is served until the index is marked as up to date, and however often the work was interrupted, an index that's so marked agrees with the documents by this build's word rules. That a start makes no change but those steps, that they come to an end, and what's logged, are only tested. That each is all or nothing on disk is the store's promise, and is tested here.
 - **Paging.** A search's hits are the ids of exactly the view's matching documents, once each. No hit comes before one with a higher score. Each page has the next of those ids, and says where the rest begin. The scores themselves, including that a rare word counts for more, are only tested. So is reading the query's text as terms, and that a tie goes to the earlier PUT.
 - **Phrases.** A document has a phrase exactly when its words follow one another in the text of one field. How many times it's there, which affects the score, is only tested.
 - **Highlights.** Every hit has an excerpt, which is one of its document's fields' own text. It cuts no word in two, and is over 200 characters only if it's a single word. Its highlights are exactly the words in it that belong to a whole match, once each and in order, and there's at least one. Each covers a whole word, and never the `ox` of `fox`. That the excerpt is the best one is only tested.
@@ -104,7 +104,7 @@ A build from before the rules were recorded won't start on upgraded data, so cop
 
 **Checked on every commit:** there are as many documents as ids, and no word's key has a line break, which would keep it from being removed.
 
-**Checked by the compiler:** the code that searches and pages can read only the snapshot that it was given, and only OPEN and COMMIT reach the store.
+**Checked by the compiler:** the code that searches and pages can read only the snapshot that it was given, and no request but OPEN and COMMIT reaches the store.
 
 **Tested:** matches, scores, order and excerpts are compared with a slow model on generated documents. It draws scripts with and without spaces, quoted and unquoted phrases, and words and phrases that are longer than an excerpt. Commits are tried under simulated crashes, power failures, failed syncs and full disks, and PUT, SEARCH and PAGE are each interrupted. The scripts in test/ page through the built server while other clients rewrite it, send it the largest requests, try each kind of request with its memory full, and run a search into its time limit.
 
