@@ -14,6 +14,9 @@ None.
 8. A word is found, and highlighted whole in the text that I sent, in any of the spellings that README.md lists.
 9. On older data, every answer is the one that I'd get had I made the same commits to this build.
 10. An upgrade loses and changes no document, wherever it's interrupted.
+11. A token gives me exactly the hits, order, scores, excerpts and documents that it was kept with, on any connection, or else a refusal. It never gives another view's or search's.
+12. A token works for as long as it was promised to, unless it's released or the server restarts.
+13. A token that has ended holds no memory.
 
 ## Other rules
 **Words**
@@ -40,7 +43,14 @@ None.
 - An upgrade keeps a document even if it now has more words than a transaction may add. Deleting or replacing it counts as removing 250,000.
 - A document with a repeated field name, or half a surrogate pair, is refused.
 - A view doesn't see its own connection's later commits either.
-- OPEN, CLOSE and a refused SEARCH each end the current search. A page past the end is empty.
-- `ERR interrupted` and `ERR full` leave the view as it was, and a PAGE that got either can be asked for again.
+- OPEN, CLOSE and a refused SEARCH each end the current search, though not for a token that keeps it. A page past the end is empty.
+- Except for a RESUME, `ERR interrupted` and `ERR full` leave the view as it was, and a PAGE that got either can be asked for again.
 - After the disk fails to sync, commits get `ERR not_saved` until it works again, while reading goes on.
 - When memory is short, PUT gets `ERR full`, and so does any other request that needs more than is left. Small reads go on, and so does deleting, though a transaction may be held to 100 edits. If there's no room even to receive a line or to send its reply, the connection is closed.
+
+**Tokens**
+- A token is matched exactly, so in capitals or with more words after it, it isn't live. A bare RELEASE gets `OK`.
+- A RESUME that isn't UTF-8, or a KEPT with anything after it, isn't a command, and closes the connection.
+- `seconds` is written in digits alone, so `+5` is refused and `005` is 5.
+- KEEP gives `ERR bad_keep` before `ERR no_view`, and that before `ERR full`.
+- Only RESUME renews a token. PAGE, GET and SEARCH don't, and nor does a KEEP of the resumed view. Renewing doesn't change its place in KEPT.
