@@ -9,6 +9,7 @@ import server/listener
 import server/saved_state
 import ./index { database }
 import ./talk
+import ./tokens { Tokens, TokenTable }
 import ./upgrade
 
 data Options is cli.Cli {
@@ -40,7 +41,7 @@ fn main() {
   with saved_state.Store = database.open_in(data, saved_state.Options {}) {
     database.upkeep().run(() => {
       upgrade.finish()
-      run_listener(options.listen)
+      with Tokens = TokenTable() { run_listener(options.listen) }
     })
   }
 }

@@ -2,8 +2,8 @@
 import json
 import tasks
 import server/scenarios {
-  becomes_true, checkpoint, close, power_loss, run_command, set_disk_fault, start, start_command,
-  wait, write_bytes, write_bytes_until,
+  becomes_true, checkpoint, close, move_clock, power_loss, run_command, set_disk_fault, start,
+  start_command, wait, write_bytes, write_bytes_until,
 }
 import ./old_build { Change }
 import ./refusal { Refusal }
@@ -236,6 +236,113 @@ test "a search ends with its view, or when another is refused" {
     _ = send("a", "OPEN\nSEARCH fox")
     _ = send("a", each("OPEN", "CLOSE", "SEARCH -fox"))
     expect send("a", "PAGE 0 10") == Refusal.no_search.reply()
+  })
+}
+
+// ## Kept views
+
+// Returns the token, from a view that has the given version and number of documents.
+fn keep(connection: Str, seconds: Int, version: Int = 1, documents: Int = 4) -> Text {
+  reply = send(connection, "KEEP {seconds}")
+  token = reply.trim_prefix(`OK {"token":"`).first_bytes(32)
+  expect reply == "OK \{\"token\":\"{token}\",\"version\":{version},\"documents\":{documents}}"
+  expect token.chars.all(c => c is '0'..='9' | 'a'..='f')
+  token
+}
+
+// Returns each hit's id and score, as in `a 0.4904`.
+fn scored(connection: Str, offset: Int = 0, size: Int = 10) -> List<Text> {
+  page(connection, offset, size).hits.map(hit => "{hit.id} {hit.score.to_fixed(4)}")
+}
+
+const resumed_view = `OK {"version":1,"documents":4}`
+const resumed_snow = `OK {"version":1,"documents":4,"total":3}`
+const snow_hits: List<Text> = ["a 0.4904", "b 0.3567", "c 0.2961"]
+
+// The scenario gets a token for a view of version 1, and one for a search of it for `snow`. Their
+// connection has closed, and version 2 has other hits.
+fn with_kept_snow(scenario: fn(Text, Text)) {
+  with_server(() => {
+    _ = commit("writer", [
+      put("a", "snow snow"),
+      put("b", "snow fox"),
+      put("c", "snow fox den"),
+      put("d", "wolf"),
+    ])
+    _ = send("first", "OPEN")
+    view_token = keep("first", 600)
+    _ = send("first", "SEARCH snow")
+    expect scored("first", 0, 1) == ["a 0.4904"]
+    snow_token = keep("first", 600)
+    expect snow_token != view_token and scored("first") == snow_hits
+    close("first")
+
+    _ = commit("writer", ["DELETE b", put("e", "snow snow snow"), put("c", "rain")])
+    scenario(view_token, snow_token)
+  })
+}
+
+test "another connection gets the next page of a kept search" {
+  with_kept_snow((_, snow) => {
+    expect send("a", "RESUME {snow}") == resumed_snow
+    expect scored("a", 1, 2) == ["b 0.3567", "c 0.2961"]
+    expect send("a", "PAGE 1 2")
+      .ends_with(`"text":"snow fox den","highlights":[{"start":0,"end":4}]}}]}`)
+    expect send("a", "GET b") == `OK {"body":"snow fox"}`
+    expect send("a", "GET e") == Refusal.not_found.reply()
+
+    _ = send("a", "OPEN\nSEARCH snow")
+    expect scored("a") == ["e 0.9446", "a 0.9163"]
+  })
+}
+
+test "a view that was kept with no search is resumed with none" {
+  with_kept_snow((view, _) => {
+    _ = send("a", "OPEN\nSEARCH snow")
+    expect send("a", "RESUME {view}") == resumed_view
+    expect send("a", "PAGE 0 10") == Refusal.no_search.reply()
+  })
+}
+
+test "connections that resume one token don't affect it, or each other" {
+  with_kept_snow((_, snow) => {
+    for name in ["a", "b"] { expect send(name, "RESUME {snow}") == resumed_snow }
+    _ = send("a", "SEARCH fox")
+    fox_token = keep("a", 600)
+    expect send("a", "CLOSE") == "OK"
+
+    expect scored("b") == snow_hits
+    expect send("b", "RESUME {snow}") == resumed_snow
+    expect scored("b") == snow_hits
+    expect send("b", "RESUME {fox_token}") == `OK {"version":1,"documents":4,"total":2}`
+    expect scored("b") == ["b 0.6931", "c 0.5754"]
+  })
+}
+
+test "a refused RESUME leaves no view or search for the requests behind it" {
+  with_kept_snow((_, snow) => {
+    _ = send("a", "RESUME {snow}")
+    token = each("0".repeat(32), "nonsense", "", snow.upper_ascii(), "{snow} {snow}")
+    expect send("a", "RESUME {token}\nPAGE 0 10\nGET a\nKEEP 5")
+      == [Refusal.gone, :no_search, :no_view, :no_view].map(it => it.reply()).join("\n")
+    expect send("a", "KEEP {each("0", "86401", "1.5", "")}") == Refusal.bad_keep.reply()
+    expect send("a", "RESUME {snow}") == resumed_snow
+  })
+}
+
+test "a token lasts from its latest RESUME, whatever the date, and its reader keeps the view" {
+  with_kept_snow((_, snow) => {
+    _ = send("a", "RESUME {snow}")
+    token = keep("a", 3)
+    move_clock(each(0s, 48h, -48h))
+    for _ in 0..2 {
+      wait(2s)
+      expect send("b", "RESUME {token}") == resumed_snow
+    }
+
+    wait(4s)
+    expect scored("b") == snow_hits
+    expect send("b", "RESUME {token}") == Refusal.gone.reply()
   })
 }
 

@@ -3,6 +3,7 @@ import json
 import ./document { Document, Field, Id }
 import ./ranking { PageSize }
 import ./refusal { Refusal }
+import ./tokens { Seconds, Token }
 
 pub const max_line_size = 1 << 20
 
@@ -17,6 +18,8 @@ pub type Request =
   | page(offset: Size, size: PageSize)
   | get(Id)
   | close
+  | keep(Seconds)
+  | resume(Token)
 
 pub fn parse(line: [u8]) -> Request fails Refusal {
   text = line.utf8() else fail Refusal.unknown_command
@@ -31,8 +34,15 @@ pub fn parse(line: [u8]) -> Request fails Refusal {
     ("PAGE", rest) => parse_page(rest) else fail Refusal.bad_page
     ("GET", id) => :get(parse_id(id))
     ("CLOSE", "") => :close
+    ("KEEP", rest) => parse_keep(rest) else fail Refusal.bad_keep
+    ("RESUME", token) => :resume(Token.of(token) else fail Refusal.gone)
     else => fail Refusal.unknown_command
   }
+}
+
+// This needs no memory, so it can be asked about a line that there was no room to parse.
+pub fn is_resume(line: [u8]) -> Bool {
+  line.utf8() is some(text) and first_word(text).0 == "RESUME"
 }
 
 // Returns the text before the first space, and the rest.
@@ -57,3 +67,5 @@ fn parse_page(text: Str) -> Request? {
   (offset, size) = first_word(text)
   :page(try Size.of(try offset.parse_digits(10)), try PageSize.of(try size.parse_digits(10)))
 }
+
+fn parse_keep(text: Str) -> Request? { :keep(try Seconds.of(try text.parse_digits(10))) }

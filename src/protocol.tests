@@ -25,3 +25,12 @@ test "a page needs an offset and a size that are in range" {
   rest = each("", "1", "0 0", "0 101", "-1 5", "1 2 3", "99999999999999999999 1")
   expect parse("PAGE {rest}") fails :bad_page
 }
+
+expect parse("KEEP 1") == :keep(1)
+expect parse("KEEP 86400") == :keep(86_400)
+expect parse("KEEP 005") == :keep(5)
+
+test "KEEP needs a whole number of seconds that's in range" {
+  rest = each("", "0", "86401", "1.5", "-1", "+5", "5s", "5 5", "99999999999999999999")
+  expect parse("KEEP {rest}") fails :bad_keep
+}

@@ -14,6 +14,7 @@ import ./protocol { Request }
 import ./query
 import ./ranking { PageSize }
 import ./refusal { Refusal }
+import ./tokens { Kept, Seconds, Token, Tokens }
 import ./view { Search, View }
 
 const max_work_time = 30s
@@ -42,11 +43,19 @@ pub fn Session.respond(edit self, line: [u8]) -> Text fails Refusal {
   // **Transactions.** After any refusal, there's no transaction left that could be committed.
   claim if fails { @transaction is not :open(_) }
 
-  // **Stability.** A request that's refused leaves the view as it was.
-  claim if fails { identical(@view, old @view) }
+  // **Stability.** A request that's refused leaves the view as it was, unless it's a RESUME.
+  claim if fails and not protocol.is_resume(line) { identical(@view, old @view) }
+
+  // **Tokens.** Whatever a RESUME is refused for, the requests behind it see nothing.
+  claim if fails and protocol.is_resume(line) { @view is none and @search is none }
 
   @run(within_memory(() => Frozen.of(protocol.parse(line)))) catch refusal {
     if @transaction is :open(_) { @transaction = :spoiled }
+    if protocol.is_resume(line) {
+      @search = none
+      @view = none
+    }
+
     fail refusal
   }
 }
@@ -60,9 +69,12 @@ spec fn staged(before: Transaction, after: Transaction) -> Edit? {
 }
 
 fn Session.run(edit self, request: Request) -> Text fails Refusal {
-  // **Stability.** Only OPEN and CLOSE change the view, and only they and SEARCH change the search.
-  claim if fails or request is not (:open | :close) { identical(@view, old @view) }
-  claim if request is not (:open | :close | :search(_)) { identical(@search, old @search) }
+  // **Stability.** Only OPEN, RESUME and CLOSE change the view, and only they and SEARCH change the
+  // search.
+  claim if fails or request is not (:open | :resume(_) | :close) { identical(@view, old @view) }
+  claim if request is not (:open | :resume(_) | :close | :search(_)) {
+    identical(@search, old @search)
+  }
 
   // **Transactions.** An edit that's accepted joins the transaction, and a read leaves that alone.
   claim if succeeds {
@@ -72,7 +84,7 @@ fn Session.run(edit self, request: Request) -> Text fails Refusal {
       :delete(id) => staged(old @transaction, @transaction) is some(:delete(it)) and it == id
       :begin => @transaction is :open(batch) and batch.edits.is_empty()
       :commit | :abort => @transaction is :not_begun
-      :open | :search(_) | :page(_, _) | :get(_) | :close =>
+      :open | :search(_) | :page(_, _) | :get(_) | :close | :keep(_) | :resume(_) =>
         identical(@transaction, old @transaction)
     }
   }
@@ -96,6 +108,8 @@ fn Session.run(edit self, request: Request) -> Text fails Refusal {
     :page(offset, size) => @page(offset, size)
     :get(id) => @get(id)
     :close => @close()
+    :keep(seconds) => @keep(seconds)
+    :resume(token) => @resume(token)
   }
 }
 
@@ -255,4 +269,26 @@ fn Session.close(edit self) -> Text {
   if @view.take() is none { fail Refusal.no_view }
   @search = none
   "OK"
+}
+
+// ## Keeping
+
+data Issued is Json { token: Token, version: Int, documents: Size }
+data Resumed is Json { version: Int, documents: Size, total: Size? }
+
+fn Session.keep(self, seconds: Seconds) -> Text {
+  view = @view else fail Refusal.no_view
+  if not config.has_memory_for_growth() { fail Refusal.full }
+
+  token = tokens.draw()
+  Tokens.keep(token, Kept(view, @search), seconds, Clock.monotonic())
+  ok(Issued { token, version: view.version(), documents: view.document_count() })
+}
+
+fn Session.resume(edit self, token: Token) -> Text {
+  kept = Tokens.resume(token, Clock.monotonic()) else fail Refusal.gone
+  @view = kept.view
+  @search = kept.search
+  total = kept.search.map(search => search.total())
+  ok(Resumed { version: kept.view.version(), documents: kept.view.document_count(), total })
 }

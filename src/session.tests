@@ -2,8 +2,9 @@
 // test/interrupted.py reaches the real limit.
 import runtime
 import system { FakeDisk }
+import ./tokens { TokenTable }
 
-with Fs, Disk, FileInfo, FileControl = FakeDisk.new()
+with Fs, Disk, FileInfo, FileControl = FakeDisk.new(), Tokens = TokenTable()
 
 fn open_store() -> saved_state.OpenStore<Index> { database.open_in("data", saved_state.Options {}) }
 
@@ -89,4 +90,15 @@ test "when memory is short, a transaction may still delete 100 documents"
   }
 
   expect session.ask(["GET fox"]) == `OK {"body":"red fox"}`
+}
+
+test "when memory is short, KEEP is refused and RESUME goes on"
+    with saved_state.Store = open_store() {
+  var reader = stale_reader(), other = Session()
+  issued = json.decode<Issued>(reader.ask(["KEEP 60"]).trim_prefix("OK "))
+  runtime.simulate_memory_shortage(true)
+  expect other.ask(["KEEP 60"]) == Refusal.no_view.reply()
+  expect reader.ask(["KEEP 60"]) == Refusal.full.reply()
+  expect other.ask(["RESUME {issued.token}"]) == `OK {"version":1,"documents":1,"total":1}`
+  expect other.ask(["PAGE 0 10"]) == reader.ask(["PAGE 0 10"])
 }

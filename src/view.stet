@@ -28,6 +28,10 @@ pub fn View.new(take index: Frozen<Index>) -> View { View { index } }
 
 pub spec fn Search.is_of(self, view: View) -> Bool { identical(@index, view.index) }
 
+pub fn View.version(self) -> Int { @index.version }
+
+pub fn View.document_count(self) -> Size { @index.document_count() }
+
 pub fn View.get(self, id: Id) -> Document? uses nothing { @index.find(id) }
 
 // The ids of all of a search's hits, best first.

@@ -1,0 +1,62 @@
+// The views and searches that are kept for any connection to resume, each under a token.
+//
+// Every connection shares the table, so a panic while it's being edited would end the server.
+must only panic explicitly
+
+import codec
+import ./refusal { Refusal }
+import ./view { Search, View }
+
+const max_tokens = 10_000
+
+pub type Token = Text where it.size == 32
+pub type Seconds = Int where 1 <= it <= 86_400
+
+// Both parts are shared with the connection that kept them, so keeping copies nothing.
+pub type Kept { pub readonly view: View, pub readonly search: Frozen<Search>? }
+  claim if @search is some(search) { search.is_of(@view) }
+
+pub fn Kept.new(take view: View, take search: Frozen<Search>?) -> Kept {
+  proved require if search is some(it) { it.is_of(view) }
+
+  Kept { view, search }
+}
+
+data Entry { kept: Kept, lifetime: Duration, ends: MonotonicTime }
+
+fn Entry.is_live(self, now: MonotonicTime) -> Bool { now < @ends }
+
+pub type TokenTable { entries: Map<Token, Entry> = Map() }
+
+pub shared port Tokens = TokenTable { keep, resume }
+
+pub fn TokenTable.new() -> TokenTable { TokenTable {} }
+
+// With 128 random bits, a token can't be guessed, and nothing has to be saved to avoid a repeat.
+pub fn draw() -> Token {
+  Token.of(codec.hex(Random.bytes(16))) else panic("a byte is two digits")
+}
+
+fn TokenTable.keep(edit self, token: Token, take kept: Kept, seconds: Seconds, now: MonotonicTime)
+    fails Refusal {
+  if @entries.size >= max_tokens { @drop_ended(now) }
+  if @entries.size >= max_tokens { fail Refusal.full }
+
+  // Even if the same token were drawn twice, it mustn't come to mean another view.
+  if @entries.has(token) { fail Refusal.interrupted }
+
+  lifetime = Duration.from_seconds(seconds)
+  @entries[token] = Entry { kept, lifetime, ends: now + lifetime }
+}
+
+// Starts the token's time again.
+fn TokenTable.resume(edit self, token: Token, now: MonotonicTime) -> Kept? {
+  edit entry = @entries.get(token) else return none
+  if not entry.is_live(now) { return none }
+  entry.ends = now + entry.lifetime
+  entry.kept
+}
+
+fn TokenTable.drop_ended(edit self, now: MonotonicTime) {
+  @entries.retain((_, entry) => entry.is_live(now))
+}
