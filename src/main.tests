@@ -21,6 +21,15 @@ fn send(connection: Str, request: Str) -> Text {
   write_bytes(connection, "{request}\n", 10s).bytes().utf8_lossy().trim_end()
 }
 
+// Sends requests without waiting, and returns all of their replies.
+fn send_all(connection: Str, requests: List<Text>) -> Text {
+  reply = write_bytes_until(connection, "{requests.join("\n")}\n", 30s, arrived => {
+    arrived.bytes().count(byte => byte == '\n') == requests.size
+  })
+
+  reply.bytes().utf8_lossy().trim_end()
+}
+
 // Sends a whole transaction at once, and returns the reply to its COMMIT.
 fn commit(connection: Str, edits: List<Text>) -> Text {
   request = "BEGIN\n{edits.map(line => "{line}\n").join("")}COMMIT\n"
@@ -322,7 +331,9 @@ test "connections that resume one token don't affect it, or each other" {
 test "a refused RESUME leaves no view or search for the requests behind it" {
   with_kept_snow((_, snow) => {
     _ = send("a", "RESUME {snow}")
-    token = each("0".repeat(32), "nonsense", "", snow.upper_ascii(), "{snow} {snow}")
+    released = keep("a", 600)
+    _ = send("a", "RELEASE {released}")
+    token = each(released, "nonsense", "", snow.upper_ascii(), "{snow} {snow}")
     expect send("a", "RESUME {token}\nPAGE 0 10\nGET a\nKEEP 5")
       == [Refusal.gone, :no_search, :no_view, :no_view].map(it => it.reply()).join("\n")
     expect send("a", "KEEP {each("0", "86401", "1.5", "")}") == Refusal.bad_keep.reply()
@@ -343,6 +354,40 @@ test "a token lasts from its latest RESUME, whatever the date, and its reader ke
     wait(4s)
     expect scored("b") == snow_hits
     expect send("b", "RESUME {token}") == Refusal.gone.reply()
+  })
+}
+
+test "RELEASE ends just its token, and a connection that has the view keeps it" {
+  with_kept_snow((_, snow) => {
+    _ = send("a", "RESUME {snow}")
+    token = keep("a", 600)
+    _ = send("a", "RESUME {token}")
+    for it in [token[..], token[..], "nonsense", ""] { expect send("a", "RELEASE {it}") == "OK" }
+
+    expect scored("a") == snow_hits
+    expect send("b", "RESUME {token}") == Refusal.gone.reply()
+    expect send("b", "RESUME {snow}") == resumed_snow
+  })
+}
+
+test "connections that resume, keep and release at once each get the token's search or a refusal" {
+  with_kept_snow((_, snow) => {
+    _ = send("reader", "RESUME {snow}")
+    served = "{resumed_snow}\n{send("reader", "PAGE 0 10")}"
+    refused = "{Refusal.gone.reply()}\n{Refusal.no_search.reply()}"
+    (replies, kept_again, _, _) = simulate(
+      only: [],
+      () => tasks.all(
+        () => tasks.map_index(2, i => send_all("pool-{i}", ["RESUME {snow}", "PAGE 0 10"])),
+        () => keep("reader", 600),
+        () => send("operator", "RELEASE {snow}"),
+        () => commit("writer", ["DELETE a"]),
+      ),
+    )
+
+    for reply in replies { expect reply == served or reply == refused }
+    expect send_all("late", ["RESUME {kept_again}", "PAGE 0 10"]) == served
+    expect send_all("late", ["RESUME {snow}", "PAGE 0 10"]) == refused
   })
 }
 

@@ -20,6 +20,7 @@ pub type Request =
   | close
   | keep(Seconds)
   | resume(Token)
+  | release(Token?)
 
 pub fn parse(line: [u8]) -> Request fails Refusal {
   text = line.utf8() else fail Refusal.unknown_command
@@ -36,6 +37,7 @@ pub fn parse(line: [u8]) -> Request fails Refusal {
     ("CLOSE", "") => :close
     ("KEEP", rest) => parse_keep(rest) else fail Refusal.bad_keep
     ("RESUME", token) => :resume(Token.of(token) else fail Refusal.gone)
+    ("RELEASE", token) => :release(Token.of(token))
     else => fail Refusal.unknown_command
   }
 }

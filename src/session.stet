@@ -84,7 +84,7 @@ fn Session.run(edit self, request: Request) -> Text fails Refusal {
       :delete(id) => staged(old @transaction, @transaction) is some(:delete(it)) and it == id
       :begin => @transaction is :open(batch) and batch.edits.is_empty()
       :commit | :abort => @transaction is :not_begun
-      :open | :search(_) | :page(_, _) | :get(_) | :close | :keep(_) | :resume(_) =>
+      :open | :search(_) | :page(_, _) | :get(_) | :close | :keep(_) | :resume(_) | :release(_) =>
         identical(@transaction, old @transaction)
     }
   }
@@ -110,6 +110,7 @@ fn Session.run(edit self, request: Request) -> Text fails Refusal {
     :close => @close()
     :keep(seconds) => @keep(seconds)
     :resume(token) => @resume(token)
+    :release(token) => release(token)
   }
 }
 
@@ -291,4 +292,9 @@ fn Session.resume(edit self, token: Token) -> Text {
   @search = kept.search
   total = kept.search.map(search => search.total())
   ok(Resumed { version: kept.view.version(), documents: kept.view.document_count(), total })
+}
+
+fn release(token: Token?) -> Text {
+  if token is some(it) { Tokens.release(it) }
+  "OK"
 }

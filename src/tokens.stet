@@ -28,7 +28,7 @@ fn Entry.is_live(self, now: MonotonicTime) -> Bool { now < @ends }
 
 pub type TokenTable { entries: Map<Token, Entry> = Map() }
 
-pub shared port Tokens = TokenTable { keep, resume }
+pub shared port Tokens = TokenTable { keep, resume, release }
 
 pub fn TokenTable.new() -> TokenTable { TokenTable {} }
 
@@ -56,6 +56,8 @@ fn TokenTable.resume(edit self, token: Token, now: MonotonicTime) -> Kept? {
   entry.ends = now + entry.lifetime
   entry.kept
 }
+
+fn TokenTable.release(edit self, token: Token) { @entries.swap_remove(token) }
 
 fn TokenTable.drop_ended(edit self, now: MonotonicTime) {
   @entries.retain((_, entry) => entry.is_live(now))
