@@ -7,6 +7,7 @@ import server/scenarios {
 }
 import ./old_build { Change }
 import ./refusal { Refusal }
+import ./tokens { Listing }
 import ./view { Page }
 
 with scenarios
@@ -264,6 +265,10 @@ fn scored(connection: Str, offset: Int = 0, size: Int = 10) -> List<Text> {
   page(connection, offset, size).hits.map(hit => "{hit.id} {hit.score.to_fixed(4)}")
 }
 
+fn listing(connection: Str) -> Listing {
+  json.decode<Listing>(send(connection, "KEPT").trim_prefix("OK "))
+}
+
 const resumed_view = `OK {"version":1,"documents":4}`
 const resumed_snow = `OK {"version":1,"documents":4,"total":3}`
 const snow_hits: List<Text> = ["a 0.4904", "b 0.3567", "c 0.2961"]
@@ -351,7 +356,10 @@ test "a token lasts from its latest RESUME, whatever the date, and its reader ke
       expect send("b", "RESUME {token}") == resumed_snow
     }
 
-    wait(4s)
+    wait(2s)
+    expect listing("operator").tokens.any(it => it.token == token and it.seconds_left == 1)
+    wait(2s)
+    expect not listing("operator").tokens.any(it => it.token == token)
     expect scored("b") == snow_hits
     expect send("b", "RESUME {token}") == Refusal.gone.reply()
   })
@@ -388,6 +396,60 @@ test "connections that resume, keep and release at once each get the token's sea
     for reply in replies { expect reply == served or reply == refused }
     expect send_all("late", ["RESUME {kept_again}", "PAGE 0 10"]) == served
     expect send_all("late", ["RESUME {snow}", "PAGE 0 10"]) == refused
+  })
+}
+
+test "KEPT lists the lowest version first, and then the token that was kept earlier" {
+  with_kept_snow((view, snow) => {
+    _ = send("a", "RESUME {snow}\nSEARCH fox")
+    fox_token = keep("a", 600)
+    _ = send("a", "OPEN")
+    newest = keep("a", 600, version: 2)
+    _ = send("a", "RESUME {snow}")
+    again = keep("a", 600)
+
+    Listing { total, tokens } = listing("operator")
+    expect total == 5
+    expect tokens.map(it => (it.token, it.version))
+      == [(view, 1), (snow, 1), (fox_token, 1), (again, 1), (newest, 2)]
+    expect tokens.all(it => 590 <= it.seconds_left <= 600)
+
+    _ = send("a", "RELEASE {again}")
+    expect listing("operator").total == 4
+  })
+}
+
+test "requests about tokens leave a transaction alone, unless they're refused" {
+  with_kept_snow((view, snow) => {
+    expect commit("a", [put("f", "snow"), "RESUME {snow}", "KEPT", "KEEP 5", "RELEASE {view}"])
+      == `OK {"version":3,"documents":5}`
+    expect send("a", "GET f") == Refusal.not_found.reply()
+    expect commit("a", [put("g", "snow"), each("RESUME {view}", "RESUME", "KEEP 0")])
+      == Refusal.spoiled.reply()
+  })
+}
+
+test "a restart ends every token, and none is given again" {
+  with_kept_snow((view, snow) => {
+    power_loss()
+    start([])
+    expect send("a", "KEPT") == `OK {"total":0,"tokens":[]}`
+    _ = send("a", "OPEN")
+    for _ in 0..4 { expect not [view, snow].has(keep("a", 600, version: 2)) }
+    expect send("a", "RESUME {snow}") == Refusal.gone.reply()
+  })
+}
+
+test "a token outlasts a disk that fails" {
+  with_kept_snow((_, snow) => {
+    set_disk_fault(:error)
+    expect commit("writer", ["DELETE a"]) == Refusal.maybe_saved.reply()
+    expect send("during", "RESUME {snow}") == resumed_snow and scored("during") == snow_hits
+
+    set_disk_fault(:ok)
+    wait(5s)
+    expect commit("writer", ["DELETE a"]) == `OK {"version":3,"documents":3}`
+    expect send("after", "RESUME {snow}") == resumed_snow and scored("after") == snow_hits
   })
 }
 

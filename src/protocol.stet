@@ -21,6 +21,7 @@ pub type Request =
   | keep(Seconds)
   | resume(Token)
   | release(Token?)
+  | kept
 
 pub fn parse(line: [u8]) -> Request fails Refusal {
   text = line.utf8() else fail Refusal.unknown_command
@@ -38,6 +39,7 @@ pub fn parse(line: [u8]) -> Request fails Refusal {
     ("KEEP", rest) => parse_keep(rest) else fail Refusal.bad_keep
     ("RESUME", token) => :resume(Token.of(token) else fail Refusal.gone)
     ("RELEASE", token) => :release(Token.of(token))
+    ("KEPT", "") => :kept
     else => fail Refusal.unknown_command
   }
 }

@@ -26,6 +26,7 @@ test "a page needs an offset and a size that are in range" {
   expect parse("PAGE {rest}") fails :bad_page
 }
 
+expect parse("KEPT 1") fails :unknown_command
 expect parse("KEEP 1") == :keep(1)
 expect parse("KEEP 86400") == :keep(86_400)
 expect parse("KEEP 005") == :keep(5)

@@ -84,8 +84,15 @@ fn Session.run(edit self, request: Request) -> Text fails Refusal {
       :delete(id) => staged(old @transaction, @transaction) is some(:delete(it)) and it == id
       :begin => @transaction is :open(batch) and batch.edits.is_empty()
       :commit | :abort => @transaction is :not_begun
-      :open | :search(_) | :page(_, _) | :get(_) | :close | :keep(_) | :resume(_) | :release(_) =>
-        identical(@transaction, old @transaction)
+      :open
+        | :search(_)
+        | :page(_, _)
+        | :get(_)
+        | :close
+        | :keep(_)
+        | :resume(_)
+        | :release(_)
+        | :kept => identical(@transaction, old @transaction)
     }
   }
 
@@ -111,6 +118,7 @@ fn Session.run(edit self, request: Request) -> Text fails Refusal {
     :keep(seconds) => @keep(seconds)
     :resume(token) => @resume(token)
     :release(token) => release(token)
+    :kept => list_kept()
   }
 }
 
@@ -298,3 +306,5 @@ fn release(token: Token?) -> Text {
   if token is some(it) { Tokens.release(it) }
   "OK"
 }
+
+fn list_kept() -> Text { within_memory(() => ok(Tokens.list(Clock.monotonic()))) }

@@ -92,7 +92,7 @@ test "when memory is short, a transaction may still delete 100 documents"
   expect session.ask(["GET fox"]) == `OK {"body":"red fox"}`
 }
 
-test "when memory is short, KEEP is refused, and RESUME and RELEASE go on"
+test "when memory is short, KEEP is refused, and RESUME, KEPT and RELEASE go on"
     with saved_state.Store = open_store() {
   var reader = stale_reader(), other = Session()
   issued = json.decode<Issued>(reader.ask(["KEEP 60"]).trim_prefix("OK "))
@@ -101,6 +101,7 @@ test "when memory is short, KEEP is refused, and RESUME and RELEASE go on"
   expect reader.ask(["KEEP 60"]) == Refusal.full.reply()
   expect other.ask(["RESUME {issued.token}"]) == `OK {"version":1,"documents":1,"total":1}`
   expect other.ask(["PAGE 0 10"]) == reader.ask(["PAGE 0 10"])
+  expect other.ask(["KEPT"]).contains(issued.token)
   expect other.ask(["RELEASE {issued.token}"]) == "OK"
   expect other.ask(["RESUME {issued.token}"]) == Refusal.gone.reply()
 }

@@ -4,10 +4,12 @@
 must only panic explicitly
 
 import codec
+import json { Json }
 import ./refusal { Refusal }
 import ./view { Search, View }
 
 const max_tokens = 10_000
+const max_listed = 100
 
 pub type Token = Text where it.size == 32
 pub type Seconds = Int where 1 <= it <= 86_400
@@ -22,13 +24,14 @@ pub fn Kept.new(take view: View, take search: Frozen<Search>?) -> Kept {
   Kept { view, search }
 }
 
-data Entry { kept: Kept, lifetime: Duration, ends: MonotonicTime }
+// Entries are numbered in the order that they're kept.
+data Entry { kept: Kept, number: Int, lifetime: Duration, ends: MonotonicTime }
 
 fn Entry.is_live(self, now: MonotonicTime) -> Bool { now < @ends }
 
-pub type TokenTable { entries: Map<Token, Entry> = Map() }
+pub type TokenTable { entries: Map<Token, Entry> = Map(), next_number: Int = 0 }
 
-pub shared port Tokens = TokenTable { keep, resume, release }
+pub shared port Tokens = TokenTable { keep, resume, release, list }
 
 pub fn TokenTable.new() -> TokenTable { TokenTable {} }
 
@@ -46,7 +49,8 @@ fn TokenTable.keep(edit self, token: Token, take kept: Kept, seconds: Seconds, n
   if @entries.has(token) { fail Refusal.interrupted }
 
   lifetime = Duration.from_seconds(seconds)
-  @entries[token] = Entry { kept, lifetime, ends: now + lifetime }
+  @entries[token] = Entry { kept, number: @next_number, lifetime, ends: now + lifetime }
+  @next_number += 1
 }
 
 // Starts the token's time again.
@@ -61,4 +65,26 @@ fn TokenTable.release(edit self, token: Token) { @entries.swap_remove(token) }
 
 fn TokenTable.drop_ended(edit self, now: MonotonicTime) {
   @entries.retain((_, entry) => entry.is_live(now))
+}
+
+// ## Listing
+
+pub data Listing is Json { total: Size, tokens: List<Listed> }
+pub data Listed is Json { token: Token, version: Int, seconds_left: Int }
+
+// This has to work when memory is short, so it holds only the first tokens, and doesn't sort all.
+fn TokenTable.list(self, now: MonotonicTime) -> Listing {
+  var first = List<((Int, Int), Listed)>()
+  for token, entry in @entries {
+    rank = (entry.kept.view.version(), entry.number)
+    at = first.partition_point(((other, _)) => other < rank)
+    if at < max_listed and entry.is_live(now) {
+      seconds_left = (entry.ends - now).round_up(1s).seconds()
+      first.insert(at, (rank, Listed { token, version: rank.0, seconds_left }))
+      first.truncate(max_listed)
+    }
+  }
+
+  total = @entries.count((_, entry) => entry.is_live(now))
+  Listing { total, tokens: first.map(((_, listed)) => listed) }
 }

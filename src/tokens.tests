@@ -40,3 +40,70 @@ test "only live tokens count toward the limit" {
     expect (tokens.resume(token(i), start + 1s) is none) == (i == 7)
   }
 }
+
+test "KEPT has the first 100 tokens, whatever order their versions were kept in" {
+  var tokens = TokenTable()
+  now = Clock.monotonic()
+  for i in 0..210 { tokens.keep(token(i), kept_at(3 - i % 3), 60, now) }
+  tokens.release(token(2))
+
+  listing = tokens.list(now)
+  expected = List.filled_by(69, i => 3 * i + 5) + List.filled_by(31, i => 3 * i + 1)
+  expect listing.total == 209
+  expect listing.tokens.map(it => it.token) == expected.map(token)
+}
+
+// ## A plain model, from the ticket's words
+
+type Small = Int where 1 <= it <= 3
+type Place = Int where 0 <= it <= 3
+
+// A Place picks one of the tokens that have been given, counting back from the latest.
+type Step =
+  | keep(version: Small, seconds: Small)
+  | resume(Place)
+  | release(Place)
+  | pass(half_seconds: Small)
+  | drop_ended
+
+data Promise { token: Token, version: Int, seconds: Int, ms_left: Int }
+
+test "the table agrees with a plain list of promises" (steps: List<Step>) {
+  var tokens = TokenTable(), model = List<Promise>(), now = Clock.monotonic(), given = 0
+  for step in steps {
+    match step {
+      :keep(version, seconds) => {
+        given += 1
+        tokens.keep(token(given), kept_at(version), seconds, now)
+        model.push(Promise { token: token(given), version, seconds, ms_left: 1_000 * seconds })
+      }
+      :resume(back) => {
+        asked = token(given - back)
+        expect tokens.resume(asked, now)?.view.version()
+          == model.first_where(it => it.token == asked)?.version
+        for edit it in model {
+          if it.token == asked { it.ms_left = 1_000 * it.seconds }
+        }
+      }
+      :release(back) => {
+        tokens.release(token(given - back))
+        model.retain(it => it.token != token(given - back))
+      }
+      :pass(half_seconds) => {
+        now += 500ms * half_seconds
+        for edit it in model { it.ms_left -= 500 * half_seconds }
+        model.retain(it => it.ms_left > 0)
+      }
+      :drop_ended => {
+        tokens.drop_ended(now)
+        expect tokens.entries.size == model.size
+      }
+    }
+
+    listed = model.sorted_by(it => it.version).first_items(100).map(it => {
+      Listed { token: it.token, version: it.version, seconds_left: it.ms_left.ceil_div(1_000) }
+    })
+
+    expect tokens.list(now) == Listing { total: model.size, tokens: listed }
+  }
+}
