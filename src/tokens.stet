@@ -5,11 +5,13 @@ must only panic explicitly
 
 import codec
 import json { Json }
+import tasks
 import ./refusal { Refusal }
 import ./view { Search, View }
 
 const max_tokens = 10_000
 const max_listed = 100
+const sweep_interval = 1s
 
 pub type Token = Text where it.size == 32
 pub type Seconds = Int where 1 <= it <= 86_400
@@ -31,7 +33,7 @@ fn Entry.is_live(self, now: MonotonicTime) -> Bool { now < @ends }
 
 pub type TokenTable { entries: Map<Token, Entry> = Map(), next_number: Int = 0 }
 
-pub shared port Tokens = TokenTable { keep, resume, release, list }
+pub shared port Tokens = TokenTable { keep, resume, release, list, drop_ended }
 
 pub fn TokenTable.new() -> TokenTable { TokenTable {} }
 
@@ -65,6 +67,12 @@ fn TokenTable.release(edit self, token: Token) { @entries.swap_remove(token) }
 
 fn TokenTable.drop_ended(edit self, now: MonotonicTime) {
   @entries.retain((_, entry) => entry.is_live(now))
+  @entries.shrink_to_fit()
+}
+
+// Frees what ended tokens held, even if no request comes. It runs until it's canceled.
+pub fn sweep() {
+  while tasks.sleep(sweep_interval) is :woke { Tokens.drop_ended(Clock.monotonic()) }
 }
 
 // ## Listing

@@ -19,6 +19,10 @@ class Client:
         self.socket = socket.create_connection(("127.0.0.1", PORT), timeout=60)
         self.replies = self.socket.makefile("rb")
 
+    def close(self):
+        self.replies.close()
+        self.socket.close()
+
     def ask(self, request):
         self.socket.sendall(request.encode() + b"\n")
         status, _, body = self.replies.readline().decode().rstrip("\n").partition(" ")
