@@ -3,6 +3,7 @@ import server/saved_state
 import server/store
 import ./batch { Batch, Edit }
 import ./document { Analysis, Document, Id }
+import ./pages { Pages }
 import ./places { Place }
 import ./query { Phrase }
 import ./refusal { Refusal }
@@ -412,6 +413,35 @@ fn Index.remove(edit self, id: Id) -> Size {
   @numbers.remove(id)
   @total_length -= entry.length
   entry.length
+}
+
+// About how many bytes applying a batch would add, if an older view shared all of this index.
+pub fn Index.bytes_to_copy(self, edits: Batch) -> Size {
+  var pages = Pages()
+  places_bytes = 2 * @total_length / max(@postings.size(), 1)
+  for id in Set.of(edits.edits.map(it => it.id())) {
+    pages.change_row(:numbers, @numbers.all().before(id).count(), id.size)
+    number = @numbers.get(id) else continue
+    entry = @entries.get(number) else panic("a number belongs to a document")
+    entry_bytes = entry.document.bytes() + entry.keys.size
+    pages.change_row(:entries, @entries.all().before(number).count(), entry_bytes)
+    for key in entry.keys.split('\n') {
+      pages.change_row(:postings, @postings_before(key, number), key.size + places_bytes)
+    }
+  }
+
+  for next in edits.edits {
+    :put(analysis) = next else continue
+    for key, _ in analysis.places_by_key {
+      pages.change_row(:postings, @postings_before(key, @next_number), key.size + places_bytes)
+    }
+  }
+
+  pages.bytes
+}
+
+fn Index.postings_before(self, key: Text, number: Number) -> Size {
+  @postings.all().before((key, number)).count()
 }
 
 // ## Indexing again

@@ -102,3 +102,17 @@ test "a document that has gained more words than a commit may remove can be dele
   apply(edit index, [each(delete("long"), put("long", []))])
   expect index.total_length == 1
 }
+
+test "a batch copies each page that it changes once, however many of its rows it changes" {
+  index = index_of(List.filled_by(320, i => put("d{i.zero_pad(3)}", ["fox"])))
+  one = bytes_to_delete(index, ["d000"])
+  expect one > 0 and bytes_to_delete(index, []) == 0
+  expect bytes_to_delete(index, ["d000", "d001", "d000", "d031"]) == one
+  expect bytes_to_delete(index, ["d000", "d100", "d200"]) == 3 * one
+}
+
+fn bytes_to_delete(index: Index, ids: [Id]) -> Size {
+  var edits = Batch()
+  for id in ids { edits.add(delete(id)) }
+  index.bytes_to_copy(edits)
+}

@@ -2,6 +2,7 @@
 import cores
 import error
 import json { Json }
+import runtime
 import serving
 import tasks
 import server/config
@@ -23,6 +24,9 @@ const max_work_time = 30s
 // and a small transaction may always do it.
 const max_memory_percent_for_deletes = 75
 const small_transaction_edits = 100
+
+// Below this, there's room for a commit to copy the whole index.
+const min_memory_percent_to_reserve = 40
 
 // A transaction is spoiled once a request has been refused during it. A client may send a whole
 // transaction without reading the replies, and its COMMIT mustn't save just the part that was good.
@@ -202,6 +206,7 @@ fn save(batch: Batch) -> Summary fails Refusal {
     any Index.apply(_, applied) returned _ { identical(applied, batch) }
   }
 
+  _room = reserve_copies(batch)
   tasks.isolated(() => {
     database.change(rules.no_caller(), (index, _) => {
       index.apply(batch)
@@ -214,6 +219,17 @@ fn save(batch: Batch) -> Summary fails Refusal {
     if report.had_side_effect { fail Refusal.maybe_saved }
     fail if report.reason is :memory { Refusal.full } else { Refusal.not_saved }
   }
+}
+
+// A commit copies what it changes of a kept view, even to delete it, and can't be stopped partway.
+// If that took the last of the memory, no request could run, not even the RELEASE that would free
+// it.
+fn reserve_copies(batch: Batch) -> runtime.Reservation? fails Refusal {
+  if Tokens.is_empty() or not serving.lasts_past(min_memory_percent_to_reserve, 0) { return none }
+  bytes = within_memory(() => database.state().bytes_to_copy(batch))
+
+  // This allows up to 90% of the memory, so that deleting goes on for as long as it safely can.
+  runtime.reserve(bytes, is_lasting: false) else fail Refusal.full
 }
 
 fn refusal_for(failure: error.Error) -> Refusal {

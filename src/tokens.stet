@@ -33,9 +33,11 @@ fn Entry.is_live(self, now: MonotonicTime) -> Bool { now < @ends }
 
 pub type TokenTable { entries: Map<Token, Entry> = Map(), next_number: Int = 0 }
 
-pub shared port Tokens = TokenTable { keep, resume, release, list, drop_ended }
+pub shared port Tokens = TokenTable { is_empty, keep, resume, release, list, drop_ended }
 
 pub fn TokenTable.new() -> TokenTable { TokenTable {} }
+
+fn TokenTable.is_empty(self) -> Bool { @entries.is_empty() }
 
 // With 128 random bits, a token can't be guessed, and nothing has to be saved to avoid a repeat.
 pub fn draw() -> Token {
