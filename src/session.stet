@@ -108,6 +108,9 @@ fn Session.run(edit self, request: Request) -> Text fails Refusal {
   claim if succeeds and request is :commit { save returned _ }
   claim never uses saved_state.Store except [save, Session.open]
 
+  // **Tokens.** A token is only released by a RELEASE that names it.
+  claim before Tokens.release(token) { request is :release(some(named)) and named == token }
+
   match request {
     :begin => @begin()
     :put(document) => @put(document)
@@ -302,6 +305,11 @@ data Issued is Json { token: Token, version: Int, documents: Size }
 data Resumed is Json { version: Int, documents: Size, total: Size? }
 
 fn Session.keep(self, seconds: Seconds) -> Text {
+  // **Tokens.** What's kept is this connection's view and search, for as long as it asked.
+  claim before Tokens.keep(_, kept, lifetime, _) {
+    identical(@view, kept.view) and identical(@search, kept.search) and lifetime == seconds
+  }
+
   view = @view else fail Refusal.no_view
   if not config.has_memory_for_growth() { fail Refusal.full }
 
@@ -311,6 +319,16 @@ fn Session.keep(self, seconds: Seconds) -> Text {
 }
 
 fn Session.resume(edit self, token: Token) -> Text {
+  // **Tokens.** The connection gets the view and the search that this token holds.
+  claim if succeeds {
+    any Tokens.resume(asked, _) returned found {
+      asked == token
+        and found is some(kept)
+        and identical(@view, kept.view)
+        and identical(@search, kept.search)
+    }
+  }
+
   kept = Tokens.resume(token, Clock.monotonic()) else fail Refusal.gone
   @view = kept.view
   @search = kept.search

@@ -32,6 +32,23 @@ data Entry { kept: Kept, number: Int, lifetime: Duration, ends: MonotonicTime }
 fn Entry.is_live(self, now: MonotonicTime) -> Bool { now < @ends }
 
 pub type TokenTable { entries: Map<Token, Entry> = Map(), next_number: Int = 0 }
+  claim @entries.size <= 10_000
+
+  // **Tokens.** Whatever is done to the table, a token that stays in it holds what it held.
+  claim every method except [keep] {
+    every token, entry in @entries {
+      (old @entries).get(token) is some(was)
+        and identical(entry.kept, was.kept)
+        and entry.lifetime == was.lifetime
+    }
+  }
+
+// Whether a token that's live in `earlier` is just as it was.
+spec fn TokenTable.preserves(self, earlier: TokenTable, token: Token, now: MonotonicTime) -> Bool {
+  if earlier.entries.get(token) is some(was) and now < was.ends {
+    identical(@entries.get(token), was)
+  }
+}
 
 pub shared port Tokens = TokenTable { is_empty, keep, resume, release, list, drop_ended }
 
@@ -46,6 +63,20 @@ pub fn draw() -> Token {
 
 fn TokenTable.keep(edit self, token: Token, take kept: Kept, seconds: Seconds, now: MonotonicTime)
     fails Refusal {
+  // **Tokens.** It holds what it was given, for as long as was asked.
+  claim if succeeds {
+    @entries.get(token) is some(entry)
+      and identical(entry.kept, old kept)
+      and entry.lifetime == Duration.from_seconds(seconds)
+      and entry.ends == now + entry.lifetime
+  }
+
+  // No token is ended or changed to make room, and no other is added or brought back.
+  claim every other: Token { @preserves(old self, other, now) }
+  claim every other, entry in @entries {
+    (succeeds and other == token) or identical((old @entries).get(other), entry)
+  }
+
   if @entries.size >= max_tokens { @drop_ended(now) }
   if @entries.size >= max_tokens { fail Refusal.full }
 
@@ -57,17 +88,39 @@ fn TokenTable.keep(edit self, token: Token, take kept: Kept, seconds: Seconds, n
   @next_number += 1
 }
 
-// Starts the token's time again.
 fn TokenTable.resume(edit self, token: Token, now: MonotonicTime) -> Kept? {
+  // **Tokens.** A live token gives what it holds, and starts its time again. Any other gives
+  // nothing, and stays ended.
+  claim if (old @entries).get(token) is some(was) and now < was.ends {
+    identical(result, was.kept) and @entries.get(token)?.ends == now + was.lifetime
+  } else {
+    result is none and identical(@entries, old @entries)
+  }
+
+  claim every other: Token {
+    other == token or identical(@entries.get(other), (old @entries).get(other))
+  }
+
   edit entry = @entries.get(token) else return none
   if not entry.is_live(now) { return none }
   entry.ends = now + entry.lifetime
   entry.kept
 }
 
-fn TokenTable.release(edit self, token: Token) { @entries.swap_remove(token) }
+fn TokenTable.release(edit self, token: Token) {
+  claim not @entries.has(token)
+  claim every other: Token {
+    other == token or identical(@entries.get(other), (old @entries).get(other))
+  }
+
+  @entries.swap_remove(token)
+}
 
 fn TokenTable.drop_ended(edit self, now: MonotonicTime) {
+  // **Tokens.** It drops every token that has ended, and no other.
+  claim every _, entry in @entries { now < entry.ends }
+  claim every token: Token { @preserves(old self, token, now) }
+
   @entries.retain((_, entry) => entry.is_live(now))
   @entries.shrink_to_fit()
 }
