@@ -1,6 +1,6 @@
 # Stable text search sessions
 
-A full-text search server over TCP. Writers commit batches of documents in transactions. A reader opens a view, and its rankings, phrase matches and excerpts hold still for as long as it's open, whatever is committed meanwhile.
+A full-text search server over TCP. Writers commit batches of documents in transactions. A reader opens a view, and its rankings, phrase matches and excerpts hold still for as long as it's open, whatever is committed meanwhile. It can keep a search under a token, for another connection to resume.
 
     stet build
     tmp/main --listen 127.0.0.1:7700 --data data
@@ -45,10 +45,14 @@ A request is one line of UTF-8, and so is its reply: `OK`, `OK` and some JSON, o
 | `PAGE offset size` | Shows the search's hits. Start at 0, and follow `next` until it's absent | `total`, `hits`, `next` |
 | `GET id` | Shows a document as the view has it | its fields |
 | `CLOSE` | Closes the view, as disconnecting does | |
+| `KEEP seconds` | Keeps the view and any search as they are now, under a new token | `token`, `version`, `documents` |
+| `RESUME token` | Gives this connection that view and search, in place of its own | `version`, `documents`, and `total` if a search was kept |
+| `RELEASE token` | Ends the token, if it's live | |
+| `KEPT` | Lists the first 100 live tokens, by lowest version and then by which was kept earlier | `total`, and `tokens` with `token`, `version` and `seconds_left` |
 
 Any `ERR` during a transaction spoils it, and its COMMIT then saves nothing. If a COMMIT gets `ERR maybe_saved` or no reply, it was saved either whole or not at all.
 
-A view ends with its connection, and has no greatest age. It keeps replaced and deleted documents in memory, so one old view can leave writers with `ERR full`.
+A view that isn't kept ends with its connection, and has no greatest age. Any view keeps replaced and deleted documents in memory, so one old view can leave writers with `ERR full`.
 
 If something else cuts a data file short after a crash, the commits that were cut off are lost. The server logs a line, and starts without them.
 
@@ -74,8 +78,33 @@ If something else cuts a data file short after a crash, the commits that were cu
 | A page | 100 hits |
 | The work for one search or page | 30 seconds, and then `ERR interrupted` |
 | A silent connection | 30 minutes |
+| A token's `seconds` | 1 to 86,400 |
+| Live tokens | 10,000 |
 
 The index is kept in memory, up to the limit in `STET_MEMORY`. On four cores, 100,000 documents of 150 words took 500 MB, 77 s to index and 6 s to load again. A search for a word that's in nearly all of them took 25 ms, and a page of 100 hits took 3 ms.
+
+## Paging on other connections
+A front end with a pool of connections sends this for page 1, and puts the token from the last reply in its link to page 2:
+
+    OPEN
+    SEARCH snow
+    PAGE 0 10
+    KEEP 600
+    CLOSE
+
+For page 2, it sends this on any connection:
+
+    RESUME 5f0c1d7e9a3b48c2b6e4d08f7a1c3e95
+    PAGE 10 10
+    CLOSE
+
+CLOSE stops an idle connection from holding the view after its token has ended. If the token isn't live, RESUME gets `ERR gone`, and the front end starts again from page 1. Unlike other refusals, a refused RESUME leaves the connection with no view and no search, so the PAGE behind it can't show the last reader's hits.
+
+A token is 32 hex digits, drawn at random. Any number of connections may resume it at once, and what it holds never changes. It ends when its `seconds` have passed since its KEEP or its latest RESUME, when it's released, or at a restart. Setting the machine's clock has no effect. A connection that has the view then still has it, and the memory that only the token held is free within five seconds.
+
+KEEP gets `ERR full` if there are 10,000 live tokens, or if memory is too short for a PUT. No token is ended to make room, so use KEPT to see what's holding old data. RESUME, RELEASE and KEPT go on when memory is short. To leave room for them, a COMMIT may then get `ERR full` even if it only deletes, until the tokens have ended.
+
+**Memory.** A kept search takes 16 bytes for each hit, so 1.6 MB for 100,000 hits, plus its query's words and up to 200 bytes for the token. Tokens for the same SEARCH share it. Keeping a view copies no documents, but the view holds the old parts of the index that later commits change, which is up to about 1.5 KB for each different word of a document that's put or deleted. With 20,000 documents of 100 words, a thousand kept views that were each one PUT apart took 340 MB, and commits and searches were about as fast as with none.
 
 ## Upgrades
 The data records which word rules it was indexed by. If those aren't this build's, the server logs that it's indexing the documents again, and does so before it listens. Ids, text, the order of ties and `version` stay as they were. If it's killed meanwhile, the next start carries on. If memory or the disk runs out, it logs why and exits with a failure, and no document is lost.
@@ -93,7 +122,8 @@ A build from before the rules were recorded won't start on upgraded data, so cop
 - **Paging.** A search's hits are the ids of exactly the view's matching documents, once each. No hit comes before one with a higher score. Each page has the next of those ids, and says where the rest begin. The scores themselves, including that a rare word counts for more, are only tested. So is reading the query's text as terms, and that a tie goes to the earlier PUT.
 - **Phrases.** A document has a phrase exactly when its words follow one another in the text of one field. How many times it's there, which affects the score, is only tested.
 - **Highlights.** Every hit has an excerpt, which is one of its document's fields' own text. It cuts no word in two, and is over 200 characters only if it's a single word. Its highlights are exactly the words in it that belong to a whole match, once each and in order, and there's at least one. Each covers a whole word, and never the `ox` of `fox`. That the excerpt is the best one is only tested.
-- **Views.** Only OPEN and CLOSE change a connection's view, a refused request never does, and its search is always of that view. That OPEN gives the latest commit is only tested. That the snapshot behind a view doesn't change is the store library's promise, and is tested here.
+- **Views.** Only OPEN, RESUME and CLOSE change a connection's view, and its search is always of that view. A refused RESUME leaves neither, and no other refused request changes the view. That OPEN gives the latest commit is only tested. That the snapshot behind a view doesn't change is the store library's promise, and is tested here.
+- **Tokens.** KEEP stores the connection's view and search under a token, and RESUME gives a connection exactly what its token holds. In the table of tokens, what a live one holds never changes, and it works until its seconds have passed since it was kept or last resumed, or a RELEASE names it. After that, resuming it gives nothing and doesn't renew it. There are never over 10,000, none is ended to make room, and a sweep removes just those that have ended. That the table is given the right time, that sweeps run and free the memory, that KEEP replies with the token that it stored, and what KEPT shows, are only tested. That no token is given twice rests on its 128 random bits.
 - **Transactions.** Each accepted edit joins the transaction, only COMMIT saves it, a COMMIT that's confirmed has applied it, and a transaction in which a request was refused can't be saved. Applying it leaves each id as its last edit says, and changes no other document. That a commit is all or nothing on disk, and survives a crash, is the store's promise, and is tested here.
 - **Replies.** No reply is held back while a later request runs.
 
@@ -107,5 +137,7 @@ A build from before the rules were recorded won't start on upgraded data, so cop
 **Checked by the compiler:** the code that searches and pages can read only the snapshot that it was given, and no request but OPEN and COMMIT reaches the store.
 
 **Tested:** matches, scores, order and excerpts are compared with a slow model on generated documents. It draws scripts with and without spaces, quoted and unquoted phrases, and words and phrases that are longer than an excerpt. Commits are tried under simulated crashes, power failures, failed syncs and full disks, and PUT, SEARCH and PAGE are each interrupted. The scripts in test/ page through the built server while other clients rewrite it, send it the largest requests, try each kind of request with its memory full, and run a search into its time limit.
+
+The table of tokens is compared with a plain list on generated steps. Tokens are tried across restarts, changes of the clock and a failing disk, and by several connections at once. The scripts page by tokens while a writer works, keep 10,000, and fill the memory around a token before it's released or runs out. How much a commit will copy is an estimate, from measurements of the store.
 
 Upgrades are compared with a new server that's given the same commits, on generated data and on folders that the earlier build wrote. They're tried under the same faults as commits, and with too little memory. slow/upgrade.py, which the gate doesn't run, kills and finishes one of 100,000 documents.
