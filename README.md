@@ -104,7 +104,7 @@ A token is 32 hex digits, drawn at random. Any number of connections may resume 
 
 KEEP gets `ERR full` if there are 10,000 live tokens, or if memory is too short for a PUT. No token is ended to make room, so use KEPT to see what's holding old data. RESUME, RELEASE and KEPT go on when memory is short. To leave room for them, a COMMIT may then get `ERR full` even if it only deletes, until the tokens have ended.
 
-**Memory.** A kept search takes 16 bytes for each hit, so 1.6 MB for 100,000 hits, plus its query's words and up to 200 bytes for the token. Tokens for the same SEARCH share it. Keeping a view copies no documents, but the view holds the old parts of the index that later commits change, which is up to about 1.5 KB for each different word of a document that's put or deleted. With 20,000 documents of 100 words, a thousand kept views that were each one PUT apart took 340 MB, and commits and searches were about as fast as with none.
+**Memory.** A kept search takes 16 bytes for each hit, so 1.6 MB for 100,000 hits, plus its query's words and up to 200 bytes for the token. Tokens for the same SEARCH share it. Keeping a view copies no documents, but the view holds the old parts of the index that later commits change, which is typically 1.5 KB for each different word of a document that's put or deleted. With 20,000 documents of 100 words, a thousand kept views that were each one PUT apart took 340 MB, and commits and searches were about as fast as with none.
 
 ## Upgrades
 The data records which word rules it was indexed by. If those aren't this build's, the server logs that it's indexing the documents again, and does so before it listens. Ids, text, the order of ties and `version` stay as they were. If it's killed meanwhile, the next start carries on. If memory or the disk runs out, it logs why and exits with a failure, and no document is lost.

@@ -306,6 +306,7 @@ data Resumed is Json { version: Int, documents: Size, total: Size? }
 
 fn Session.keep(self, seconds: Seconds) -> Text {
   // **Tokens.** What's kept is this connection's view and search, for as long as it asked.
+  claim if succeeds { Tokens.keep returned _ }
   claim before Tokens.keep(_, kept, lifetime, _) {
     identical(@view, kept.view) and identical(@search, kept.search) and lifetime == seconds
   }
