@@ -1,7 +1,8 @@
 # Notes
 
 ## Open questions
-None.
+- **Should a COMMIT be refused to protect tokens?** The ticket doesn't say so. But with a kept view, deleting scattered documents could take so much memory that no request ran, not even RELEASE. So such a COMMIT gets `ERR full` (Tokens, below).
+- **Is it enough that an ended token's memory is freed?** The runtime counts memory in blocks, and a block counts until it's empty. After many scattered edits under an old view, what the view held is mixed with what's still in use. So PUTs can go on getting `ERR full` once it has ended, until more is deleted or the server restarts. CLOSE has the same trouble, and the runtime offers no way to compact.
 
 ## Rules that must always hold
 1. Paging through a search shows me every matching document once, and nothing else.

@@ -106,6 +106,8 @@ KEEP gets `ERR full` if there are 10,000 live tokens, or if memory is too short 
 
 **Memory.** A kept search takes 16 bytes for each hit, so 1.6 MB for 100,000 hits, plus its query's words and up to 200 bytes for the token. Tokens for the same SEARCH share it. Keeping a view copies no documents, but the view holds the old parts of the index that later commits change, which is typically 1.5 KB for each different word of a document that's put or deleted. With 20,000 documents of 100 words, a thousand kept views that were each one PUT apart took 340 MB, and commits and searches were about as fast as with none.
 
+What an old view frees may be scattered among what's still in use, and then it goes on counting toward the limit. In one run, deleting a random 14% of the documents under a token took memory from 53% to 89%, and RELEASE only brought it back to 75%, where PUTs are still refused. Deleting all of them gave it all back. A restart does too.
+
 ## Upgrades
 The data records which word rules it was indexed by. If those aren't this build's, the server logs that it's indexing the documents again, and does so before it listens. Ids, text, the order of ties and `version` stay as they were. If it's killed meanwhile, the next start carries on. If memory or the disk runs out, it logs why and exits with a failure, and no document is lost.
 
