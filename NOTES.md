@@ -1,8 +1,7 @@
 # Notes
 
 ## Open questions
-- **Should a COMMIT be refused to protect tokens?** The ticket doesn't say so. But with a kept view, deleting scattered documents could take so much memory that no request ran, not even RELEASE. So such a COMMIT gets `ERR full` (Tokens, below).
-- **Is it enough that an ended token's memory is freed?** The runtime counts memory in blocks, and a block counts until it's empty. After many scattered edits under an old view, what the view held is mixed with what's still in use. So PUTs can go on getting `ERR full` once it has ended, until more is deleted or the server restarts. CLOSE has the same trouble, and the runtime offers no way to compact.
+None.
 
 ## Rules that must always hold
 1. Paging through a search shows me every matching document once, and nothing else.
@@ -18,6 +17,9 @@
 11. A token gives me exactly the hits, order, scores, excerpts and documents that it was kept with, on any connection, or else a refusal. It never gives another view's or search's.
 12. A token works for as long as it was promised to, unless it's released or the server restarts.
 13. A token that has ended holds no memory.
+14. An excerpt's `html` is safe to put in my page. Whatever a document says is shown as text, and the only tags are its highlights' `<mark>` and `</mark>`.
+15. Asking for `html` changes nothing else in a reply, and a PAGE without it has none.
+16. A hit's `html` is the same on any connection, for as long as its view is open or kept.
 
 ## Other rules
 **Words**
@@ -37,6 +39,7 @@
 **Excerpts**
 - Of passages that weigh the same, the earliest is shown. A word of a phrase is highlighted only where the whole phrase matched.
 - A phrase that's longer than an excerpt is cut between words, and still counts at its full weight. A matched word of over 200 characters is shown whole.
+- In `html`, other whitespace and control characters, such as a form feed or U+2028, stay as they are. An excerpt gets its `…` even if all that was cut is whitespace or punctuation.
 
 **Transactions and views**
 - A transaction's edits apply in order. Transactions never conflict, and the later commit of an id wins. A replaced document counts as newly put when ties are broken.
