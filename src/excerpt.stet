@@ -3,6 +3,7 @@
 // It works from the document's text, and not from the index, so the index needn't store offsets.
 import json { Json }
 import ./document { Field }
+import ./html_line
 import ./query { Phrase }
 import ./words { Span, Word }
 
@@ -11,7 +12,14 @@ const max_size = 200  // in characters
 pub data Sought { phrase: Phrase, weight: F64 }
 
 // Every offset counts characters from the start of the field's text.
-pub data Excerpt is Json { field: Text, start: Size, end: Size, text: Text, highlights: List<Span> }
+pub data Excerpt is Json {
+  field: Text,
+  start: Size,
+  end: Size,
+  text: Text,
+  highlights: List<Span>,
+  html: Text? = none,
+}
 
 // A run of words that begins with a match, and the total weight of the different phrases in it.
 type Passage { first: Size, last: Size, weight: F64 }
@@ -128,6 +136,12 @@ fn best_in(field: Field, sought: [Sought]) -> (Excerpt, F64)? {
   }
 
   (excerpt, passage.weight)
+}
+
+// `fields` are those that the excerpt was chosen from, and no two of them have the same name.
+pub fn Excerpt.add_html(edit self, fields: [Field]) {
+  field = fields.first_where(it => it.name == @field) else panic("an excerpt is of a field")
+  @html = html_line.render(field.text.char_list(), Span { start: @start, end: @end }, @highlights)
 }
 
 // ## Choosing

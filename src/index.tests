@@ -76,7 +76,7 @@ test "each step carries on from the last, and a document keeps its number" {
   expect index.is_up_to_date()
   expect index.postings.all().keys() == [("redfox", 0), ("redfox", 2)]
   expect index.total_length == 2 and index.version == 1
-  hits = View(Frozen.of(index)).search(query.parse("redfox")).page(0, 10).hits
+  hits = View(Frozen.of(index)).search(query.parse("redfox")).page(0, 10, :plain).hits
   expect hits.map(hit => (hit.id, hit.excerpt?.text)) == [("a", "redfox"), ("b", "redfox")]
 }
 

@@ -4,6 +4,7 @@ import ./document { Document, Field, Id }
 import ./ranking { PageSize }
 import ./refusal { Refusal }
 import ./tokens { Seconds, Token }
+import ./view { Format }
 
 pub const max_line_size = 1 << 20
 
@@ -15,7 +16,7 @@ pub type Request =
   | abort
   | open
   | search(query: Text)
-  | page(offset: Size, size: PageSize)
+  | page(offset: Size, size: PageSize, format: Format)
   | get(Id)
   | close
   | keep(Seconds)
@@ -68,8 +69,19 @@ fn parse_document(text: Str) -> Document {
 }
 
 fn parse_page(text: Str) -> Request? {
-  (offset, size) = first_word(text)
-  :page(try Size.of(try offset.parse_digits(10)), try PageSize.of(try size.parse_digits(10)))
+  (offset, rest) = first_word(text)
+  (size, option) = first_word(rest)
+  format: Format = match option {
+    "" => :plain
+    "html" => :html
+    else => return none
+  }
+
+  :page(
+    try Size.of(try offset.parse_digits(10)),
+    try PageSize.of(try size.parse_digits(10)),
+    format,
+  )
 }
 
 fn parse_keep(text: Str) -> Request? { :keep(try Seconds.of(try text.parse_digits(10))) }

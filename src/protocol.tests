@@ -19,10 +19,17 @@ expect parse([0xff]) fails :unknown_command
 expect parse("DELETE") fails :bad_id
 expect parse("DELETE a b") fails :bad_id
 expect parse("COMMIT now") fails :unknown_command
-expect parse("PAGE 0 100") == :page(0, 100)
+expect parse("PAGE 0 100") == :page(0, 100, :plain)
+expect parse("PAGE 0 100 html") == :page(0, 100, :html)
+expect parse("PAGE  0  100  html\r") == :page(0, 100, :html)
 
 test "a page needs an offset and a size that are in range" {
   rest = each("", "1", "0 0", "0 101", "-1 5", "1 2 3", "99999999999999999999 1")
+  expect parse("PAGE {rest}") fails :bad_page
+}
+
+test "only html may follow a page's size" {
+  rest = each("0 1 HTML", "0 1 plain", "0 1 html html", "0 1html", "0 1\thtml", "0 html", "html")
   expect parse("PAGE {rest}") fails :bad_page
 }
 

@@ -16,7 +16,7 @@ import ./query
 import ./ranking { PageSize }
 import ./refusal { Refusal }
 import ./tokens { Kept, Seconds, Token, Tokens }
-import ./view { Search, View }
+import ./view { Format, Search, View }
 
 const max_work_time = 30s
 
@@ -90,7 +90,7 @@ fn Session.run(edit self, request: Request) -> Text fails Refusal {
       :commit | :abort => @transaction is :not_begun
       :open
         | :search(_)
-        | :page(_, _)
+        | :page(_, _, _)
         | :get(_)
         | :close
         | :keep(_)
@@ -119,7 +119,7 @@ fn Session.run(edit self, request: Request) -> Text fails Refusal {
     :abort => @abort()
     :open => @open()
     :search(text) => @start_search(text)
-    :page(offset, size) => @page(offset, size)
+    :page(offset, size, format) => @page(offset, size, format)
     :get(id) => @get(id)
     :close => @close()
     :keep(seconds) => @keep(seconds)
@@ -276,13 +276,13 @@ fn Session.start_search(edit self, text: Str) -> Text {
   ok(Searched { total })
 }
 
-fn Session.page(self, offset: Size, size: PageSize) -> Text {
+fn Session.page(self, offset: Size, size: PageSize, format: Format) -> Text {
   claim if succeeds {
-    @search is some(search) and result == ok(search.page(offset, size))
+    @search is some(search) and result == ok(search.page(offset, size, format))
   }
 
   search = @search else fail Refusal.no_search
-  compute(() => ok(search.page(offset, size))).value
+  compute(() => ok(search.page(offset, size, format))).value
 }
 
 fn Session.get(self, id: Id) -> Text {

@@ -18,6 +18,9 @@ pub type Search { index: Frozen<Index>, sought: List<Sought>, ranking: Ranking }
     }
   }
 
+// Whether a page's excerpts also come as HTML.
+pub type Format = plain | html
+
 // `next` is the offset of the following page, unless this is the last.
 pub data Page is Json { total: Size, hits: List<ShownHit>, next: Size? }
 
@@ -68,7 +71,7 @@ pub fn View.search(self, query: Query) -> Search uses nothing {
 
 pub fn Search.total(self) -> Size { @ranking.hits.size }
 
-pub fn Search.page(self, offset: Size, size: PageSize) -> Page uses nothing {
+pub fn Search.page(self, offset: Size, size: PageSize, format: Format) -> Page uses nothing {
   // **Paging.** A page has the next `size` of the search's ids, or all that are left, and says
   // where the rest begin.
   claim result.total == @ids().size
@@ -88,7 +91,7 @@ pub fn Search.page(self, offset: Size, size: PageSize) -> Page uses nothing {
   }
 
   (hits, next) = @ranking.page(offset, size)
-  Page { total: @total(), hits: hits.map(hit => @show(hit)), next }
+  Page { total: @total(), hits: hits.map(hit => @show(hit, format)), next }
 }
 
 spec fn Search.is_excerpt_right(self, hit: ShownHit) -> Bool {
@@ -97,10 +100,12 @@ spec fn Search.is_excerpt_right(self, hit: ShownHit) -> Bool {
     and any field in document.fields { excerpt.is_faithful(shown, field, @sought) }
 }
 
-fn Search.show(self, hit: Hit) -> ShownHit {
+fn Search.show(self, hit: Hit, format: Format) -> ShownHit {
   claim result.id == id_of(@index, hit.number) and identical(result.score, hit.score)
   claim if @index.is_valid() and @ranking.has(hit.number) { @is_excerpt_right(result) }
 
   Document { id, fields } = @index.document(hit.number)
-  ShownHit { id, score: hit.score, excerpt: excerpt.best(fields, @sought) }
+  var best = excerpt.best(fields, @sought)
+  if format is :html and edit best is some(shown) { shown.add_html(fields) }
+  ShownHit { id, score: hit.score, excerpt: best }
 }

@@ -175,7 +175,7 @@ fn Model.check_excerpt(self, document: ModelDocument, shown: Excerpt) {
 fn all_hits(search: Search, size: PageSize) -> List<ShownHit> {
   var hits = List<ShownHit>(), offset: Size = 0
   loop {
-    page = search.page(offset, size)
+    page = search.page(offset, size, :plain)
     hits.extend(page.hits)
     offset = page.next else return hits
   }
