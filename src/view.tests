@@ -31,7 +31,7 @@ fn joint(before: Lexeme, after: Lexeme?) -> Str {
   if after is some(next) and not before.is_sign and not next.is_sign { "-" } else { "" }
 }
 
-type Gap = space | emoji | long | joint
+type Gap = space | emoji | long | joint | lines | markup
 type Quoting = straight | curly | bare
 type Name = a | b | c | d | e
 
@@ -51,6 +51,8 @@ fn field_of(tokens: [Token]) -> ModelField {
       :space => " "
       :emoji => "🦊—"
       :long => ".".repeat(90)
+      :lines => "\r\n\t \u{a0}\u{c}  \n"
+      :markup => `</>&#"'`
       :joint => joint(token.lexeme, tokens.get(at + 1)?.lexeme)
     })
   }
@@ -148,8 +150,12 @@ fn Model.weight_between(self, field: ModelField, start: Int, end: Int) -> F64 {
 
 const rounding = 1e-9
 
+fn ModelDocument.field_for(self, shown: Excerpt) -> ModelField {
+  @fields[shown.field.trim_prefix("f").to_int() else panic("fields are numbered")]
+}
+
 fn Model.check_excerpt(self, document: ModelDocument, shown: Excerpt) {
-  field = document.fields[shown.field.trim_prefix("f").to_int() else panic("fields are numbered")]
+  field = document.field_for(shown)
   expect shown.text.char_list() == field.text.char_list()[shown.start..shown.end]
   expect shown.end - shown.start <= 200
     or field.spans.has(Span { start: shown.start, end: shown.end })
@@ -172,10 +178,33 @@ fn Model.check_excerpt(self, document: ModelDocument, shown: Excerpt) {
   }
 }
 
-fn all_hits(search: Search, size: PageSize) -> List<ShownHit> {
+// It marks the whole excerpt a character at a time, and only then tidies the spaces.
+fn ModelDocument.html_of(self, shown: Excerpt) -> Text {
+  var html = ""
+  for i, c in shown.text.char_list() {
+    if shown.highlights.any(span => span.start == shown.start + i) { html.add("<mark>") }
+    html.add(match c {
+      '&' => "&amp;"
+      '<' => "&lt;"
+      '>' => "&gt;"
+      '"' => "&quot;"
+      '\'' => "&#39;"
+      '\t' | '\r' | '\n' => " "
+      else => "{c}"
+    })
+
+    if shown.highlights.any(span => span.end == shown.start + i + 1) { html.add("</mark>") }
+  }
+
+  before = if shown.start > 0 { "…" } else { "" }
+  after = if shown.end < @field_for(shown).text.char_count() { "…" } else { "" }
+  "{before} {html} {after}".split(' ').filter(part => not part.is_empty()).join(" ")
+}
+
+fn all_hits(search: Search, size: PageSize, format: Format) -> List<ShownHit> {
   var hits = List<ShownHit>(), offset: Size = 0
   loop {
-    page = search.page(offset, size, :plain)
+    page = search.page(offset, size, format)
     hits.extend(page.hits)
     offset = page.next else return hits
   }
@@ -188,16 +217,23 @@ fn check_search(view: View, documents: List<ModelDocument>, terms: [ModelTerm]) 
   }
 
   search = view.search(query.parse(terms.map(term => term.typed()).join(" ")))
-  hits = all_hits(search, 2)
+  hits = all_hits(search, 2, :plain)
+  with_html = all_hits(search, 3, :html)
+  expect with_html.size == hits.size
+
   matching = documents.filter(document => document.matches(terms))
   expect hits.map(hit => hit.id).sorted() == matching.map(it => "{it.name.name}").sorted()
   expect search.total() == matching.size
 
   var order = List<(F64, Size)>()
-  for hit in hits {
+  for i, hit in hits {
     at = documents.find_where(it => it.name.name == hit.id) else panic("the ids were compared")
     expect (hit.score - model.score(documents[at])).abs() < rounding
-    model.check_excerpt(documents[at], hit.excerpt else panic("a hit has an excerpt"))
+    shown = hit.excerpt else panic("a hit has an excerpt")
+    model.check_excerpt(documents[at], shown)
+    expect shown.html is none
+    expect with_html[i]
+      == ShownHit { ..hit, excerpt: Excerpt { ..shown, html: documents[at].html_of(shown) } }
     order.push((-hit.score, at))
   }
 
@@ -290,6 +326,13 @@ test "excerpts of long fields agree with the model" (seed: u16, first: Pick, sec
   var terms = vocabulary.map(lexeme => optional([lexeme]))
   terms.push(optional([vocabulary[Int(first)], vocabulary[Int(second)]]))
   check_one_document(fields, terms)
+}
+
+test "html that's cut from among line breaks and markup agrees with the model" (seed: u16) {
+  var rng = random.new(seed)
+  lexemes: List<Lexeme> = [:fox, :street, :cafe, :gold, :ga]
+  fields = List.filled_by(2, _ => random_field(edit rng, 40, lexemes, [:lines, :markup, :joint]))
+  check_one_document(fields, lexemes.map(lexeme => optional([lexeme, :fox])))
 }
 
 // The phrases are cut from the document, since one of so many words would never match by chance.

@@ -45,11 +45,11 @@ class Client:
             self.ask(f"DELETE {id}" if fields is None else put(id, fields))
         return self.ask("COMMIT")
 
-    def hits(self, query, page_size=100):
+    def hits(self, query, page_size=100, html=False):
         total = self.ask(f"SEARCH {query}")["total"]
         hits, offset = [], 0
         while offset is not None:
-            page = self.ask(f"PAGE {offset} {page_size}")
+            page = self.ask(f"PAGE {offset} {page_size}{' html' if html else ''}")
             hits += page["hits"]
             offset = page.get("next")
         assert len(hits) == total

@@ -42,6 +42,9 @@ def longest_lines():
 
     client.ask("OPEN")
     assert len(client.hits("needle")) == 17
+    assert [hit["excerpt"]["html"] for hit in client.hits("needle", html=True)].count(
+        "… <mark>needle</mark>"
+    ) == 16
     assert client.ask("GET long00") == documents["long00"]
     assert client.refusal(put("long000", documents["long00"])) == "line_too_long"
 
@@ -51,6 +54,19 @@ def longest_phrase():
     client.commit({"a": {"body": "a " * 250_000}})
     client.ask("OPEN")
     assert [hit["id"] for hit in client.hits('"' + "a " * 64 + '"')] == ["a"]
+
+
+def largest_page():
+    """A matched word is shown whole, and soft hyphens let a short query match one of 1 MiB."""
+    client = Client()
+    word = "a" + "\u00ad" * ((MAX_LINE - len(put("d00", {"body": "a"}))) // 2)
+    for i in range(100):
+        client.commit({f"d{i:02}": {"body": word}})
+
+    client.ask("OPEN")
+    plain, with_html = client.hits("a"), client.hits("a", html=True)
+    assert all(hit["excerpt"].pop("html") == f"<mark>{word}</mark>" for hit in with_html)
+    assert len(plain) == 100 and with_html == plain
 
 
 def fill_memory(writer, body):
@@ -99,6 +115,10 @@ def search_that_does_not_fit():
 with server():
     largest_transactions()
     longest_lines()
+
+shutil.rmtree("data")
+with server():
+    largest_page()
 
 for scenario in [longest_phrase, full_memory, search_that_does_not_fit]:
     shutil.rmtree("data")

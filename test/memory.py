@@ -72,10 +72,12 @@ def check(filler):
         client.commit({id: fields})
     client.ask("OPEN")
     hits = {query: client.hits(query) for query in [*DOCUMENTS, '"a a a"']}
+    html_hits = {query: client.hits(query, html=True) for query in hits}
     kept = run_out(filler)
 
     for query, expected in hits.items():
         assert or_full(lambda: client.hits(query)) in (expected, "full")
+        assert or_full(lambda: client.hits(query, html=True)) in (html_hits[query], "full")
 
     for id, fields in DOCUMENTS.items():
         assert or_full(lambda: client.ask(f"GET {id}")) in (fields, "full")
@@ -91,6 +93,7 @@ def check(filler):
         assert (other.refusal(f"GET {id}") == "not_found") == is_deleted
 
         assert client.hits("small") == hits["small"]
+        assert client.hits("small", html=True) == html_hits["small"]
         assert client.ask("GET small") == DOCUMENTS["small"]
 
 
