@@ -91,11 +91,15 @@ pub spec fn is_faithful(excerpt: Excerpt, field: Field, sought: [Sought]) -> Boo
     }
 }
 
+pub spec fn Excerpt.has_safe_html(self) -> Bool {
+  @html is some(html) and html_line.has_only_marks(html, @highlights.size)
+}
+
 // Returns the excerpt around the weightiest passage, or around the earliest of those that tie.
 // Returns none if nothing matches.
 pub fn best(fields: [Field], sought: [Sought]) -> Excerpt? {
   claim if result is some(excerpt) {
-    any field in fields { is_faithful(excerpt, field, sought) }
+    excerpt.html is none and any field in fields { is_faithful(excerpt, field, sought) }
   }
 
   claim if result is none {
@@ -118,7 +122,10 @@ pub fn best(fields: [Field], sought: [Sought]) -> Excerpt? {
 
 // Returns one field's best excerpt, and its weight.
 fn best_in(field: Field, sought: [Sought]) -> (Excerpt, F64)? {
-  claim if result is some((excerpt, _)) { is_faithful(excerpt, field, sought) }
+  claim if result is some((excerpt, _)) {
+    excerpt.html is none and is_faithful(excerpt, field, sought)
+  }
+
   claim if result is none {
     every term in sought { not field.has_phrase(term.phrase) }
   }
@@ -140,6 +147,8 @@ fn best_in(field: Field, sought: [Sought]) -> (Excerpt, F64)? {
 
 // `fields` are those that the excerpt was chosen from, and no two of them have the same name.
 pub fn Excerpt.add_html(edit self, fields: [Field]) {
+  claim self == Excerpt { ..old self, html: @html } and @has_safe_html()
+
   field = fields.first_where(it => it.name == @field) else panic("an excerpt is of a field")
   @html = html_line.render(field.text.char_list(), Span { start: @start, end: @end }, @highlights)
 }

@@ -90,6 +90,13 @@ pub fn Search.page(self, offset: Size, size: PageSize, format: Format) -> Page u
     every hit in result.hits { @is_excerpt_right(hit) }
   }
 
+  // **HTML.** Each excerpt has html just if that was asked for, and nothing else depends on it.
+  claim every i, hit in result.hits {
+    hit.is_in(format)
+      and hit.plain_excerpt()
+        == excerpt.best(@index.document(@ranking.hits[offset + i].number).fields, @sought)
+  }
+
   (hits, next) = @ranking.page(offset, size)
   Page { total: @total(), hits: hits.map(hit => @show(hit, format)), next }
 }
@@ -100,9 +107,24 @@ spec fn Search.is_excerpt_right(self, hit: ShownHit) -> Bool {
     and any field in document.fields { excerpt.is_faithful(shown, field, @sought) }
 }
 
+spec fn ShownHit.is_in(self, format: Format) -> Bool {
+  if @excerpt is some(shown) {
+    match format {
+      :plain => shown.html is none
+      :html => shown.has_safe_html()
+    }
+  }
+}
+
+spec fn ShownHit.plain_excerpt(self) -> Excerpt? {
+  @excerpt.map(it => Excerpt { ..it, html: none })
+}
+
 fn Search.show(self, hit: Hit, format: Format) -> ShownHit {
   claim result.id == id_of(@index, hit.number) and identical(result.score, hit.score)
   claim if @index.is_valid() and @ranking.has(hit.number) { @is_excerpt_right(result) }
+  claim result.is_in(format)
+  claim result.plain_excerpt() == excerpt.best(@index.document(hit.number).fields, @sought)
 
   Document { id, fields } = @index.document(hit.number)
   var best = excerpt.best(fields, @sought)
