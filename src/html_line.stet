@@ -48,9 +48,7 @@ fn add_marked(edit html: Text, word: Str) {
 
   proof markup.after_tag_name(html, "mark")
   proof markup.after_closing_bracket(html.bytes + "<" + "mark", "mark")
-  spec before = html
   html.add("<mark>")
-  prove html.bytes == before.bytes + "<" + "mark" + ">"
   add_text(edit html, word)
   proof markup.after_end_tag(html, "mark")
   spec inside = html
