@@ -43,6 +43,7 @@ A request is one line of UTF-8, and so is its reply: `OK`, `OK` and some JSON, o
 | `OPEN` | Opens a view of the latest commit, in place of any earlier view | `version`, `documents` |
 | `SEARCH query` | Ranks the view's documents, in place of any earlier search | `total` |
 | `PAGE offset size` | Shows the search's hits. Start at 0, and follow `next` until it's absent | `total`, `hits`, `next` |
+| `PAGE offset size html` | The same, and each excerpt also has `html` | `total`, `hits`, `next` |
 | `GET id` | Shows a document as the view has it | its fields |
 | `CLOSE` | Closes the view, as disconnecting does | |
 | `KEEP seconds` | Keeps the view and any search as they are now, under a new token | `token`, `version`, `documents` |
@@ -69,6 +70,12 @@ If something else cuts a data file short after a crash, the commits that were cu
 
 **An excerpt** is up to 200 characters of one field, around the passage whose different terms weigh most. Its `start` and `end`, and those of its highlights, count Unicode code points from the beginning of that field's text. `end` is exclusive.
 
+**An excerpt's `html`** is the excerpt as one line, to put straight into a page as an element's content: `… The red <mark>fox</mark> hunts …`. Each PAGE chooses whether to have it, and the rest of the reply is the same either way. Anything else after the size, even `HTML`, gets `ERR bad_page`.
+- Each highlight is between its own `<mark>` and `</mark>`, even where two touch.
+- The document's `&`, `<`, `>`, `"` and `'` become `&amp;`, `&lt;`, `&gt;`, `&quot;` and `&#39;`, so any markup in it is shown as text. Only `html` is escaped, so a front end still has to escape the `id`, `field` or `text` if it shows them.
+- Each run of spaces, tabs, carriage returns and line feeds becomes one space, or nothing at either end of the excerpt. A no-break space stays.
+- `…` and a space come first if the excerpt starts after its field does. A space and `…` come last if it ends before its field does.
+
 | Limit | |
 |-|-|
 | A line | 1 MiB |
@@ -88,14 +95,14 @@ A front end with a pool of connections sends this for page 1, and puts the token
 
     OPEN
     SEARCH snow
-    PAGE 0 10
+    PAGE 0 10 html
     KEEP 600
     CLOSE
 
 For page 2, it sends this on any connection:
 
     RESUME 5f0c1d7e9a3b48c2b6e4d08f7a1c3e95
-    PAGE 10 10
+    PAGE 10 10 html
     CLOSE
 
 CLOSE stops an idle connection from holding the view after its token has ended. If the token isn't live, RESUME gets `ERR gone`, and the front end starts again from page 1. Unlike other refusals, a refused RESUME leaves the connection with no view and no search, so the PAGE behind it can't show the last reader's hits.
@@ -124,6 +131,7 @@ A build from before the rules were recorded won't start on upgraded data, so cop
 - **Paging.** A search's hits are the ids of exactly the view's matching documents, once each. No hit comes before one with a higher score. Each page has the next of those ids, and says where the rest begin. The scores themselves, including that a rare word counts for more, are only tested. So is reading the query's text as terms, and that a tie goes to the earlier PUT.
 - **Phrases.** A document has a phrase exactly when its words follow one another in the text of one field. How many times it's there, which affects the score, is only tested.
 - **Highlights.** Every hit has an excerpt, which is one of its document's fields' own text. It cuts no word in two, and is over 200 characters only if it's a single word. Its highlights are exactly the words in it that belong to a whole match, once each and in order, and there's at least one. Each covers a whole word, and never the `ox` of `fox`. That the excerpt is the best one is only tested.
+- **HTML.** Whatever a document says, a browser reads its `html` as just text and `mark` tags with no attributes, two for each highlight. A page's excerpts have `html` exactly if it was asked for, and nothing else in the page depends on that. Where the marks go and that they pair up, that the text reads as the excerpt does, the tidied whitespace and the `…` are only tested.
 - **Views.** Only OPEN, RESUME and CLOSE change a connection's view, and its search is always of that view. A refused RESUME leaves neither, and no other refused request changes the view. That OPEN gives the latest commit is only tested. That the snapshot behind a view doesn't change is the store library's promise, and is tested here.
 - **Tokens.** KEEP stores the connection's view and search under a token, and RESUME gives a connection exactly what its token holds. In the table of tokens, what a live one holds never changes, and it works until its seconds have passed since it was kept or last resumed, or a RELEASE names it. After that, resuming it gives nothing and doesn't renew it. There are never over 10,000, none is ended to make room, and a sweep removes just those that have ended. That the table is given the right time, that sweeps run and free the memory, that KEEP replies with the token that it stored, and what KEPT shows, are only tested. That no token is given twice rests on its 128 random bits.
 - **Transactions.** Each accepted edit joins the transaction, only COMMIT saves it, a COMMIT that's confirmed has applied it, and a transaction in which a request was refused can't be saved. Applying it leaves each id as its last edit says, and changes no other document. That a commit is all or nothing on disk, and survives a crash, is the store's promise, and is tested here.
@@ -138,7 +146,7 @@ A build from before the rules were recorded won't start on upgraded data, so cop
 
 **Checked by the compiler:** the code that searches and pages can read only the snapshot that it was given, and no request but OPEN and COMMIT reaches the store.
 
-**Tested:** matches, scores, order and excerpts are compared with a slow model on generated documents. It draws scripts with and without spaces, quoted and unquoted phrases, and words and phrases that are longer than an excerpt. Commits are tried under simulated crashes, power failures, failed syncs and full disks, and PUT, SEARCH and PAGE are each interrupted. The scripts in test/ page through the built server while other clients rewrite it, send it the largest requests, try each kind of request with its memory full, and run a search into its time limit.
+**Tested:** matches, scores, order, excerpts and their `html` are compared with a slow model on generated documents. It draws scripts with and without spaces, line breaks and markup, quoted and unquoted phrases, and words and phrases that are longer than an excerpt. Commits are tried under simulated crashes, power failures, failed syncs and full disks, and PUT, SEARCH and PAGE are each interrupted. The scripts in test/ page through the built server while other clients rewrite it, send it the largest requests, try each kind of request with its memory full, and run a search into its time limit.
 
 The table of tokens is compared with a plain list on generated steps. Tokens are tried across restarts, changes of the clock and a failing disk, and by several connections at once. The scripts page by tokens while a writer works, keep 10,000, and fill the memory around a token before it's released or runs out. How much a commit will copy is an estimate, from measurements of the store.
 
