@@ -127,20 +127,21 @@ A build from before the rules were recorded won't start on upgraded data, so cop
 ## How sure it is
 **Proved**
 - **The index.** It starts out agreeing with the documents, and every commit keeps it so. Each id leads to one document, each word is listed at exactly its fields and positions, and the words' frequencies and the total length are right.
-- **Upgrades.** No step of indexing again loses a document, or changes its id, its text, its place in ties or `version`. No client is served until the index is marked as up to date, and however often the work was interrupted, an index that's so marked agrees with the documents by this build's word rules. That a start makes no change but those steps, that they come to an end, and what's logged, are only tested. That each is all or nothing on disk is the store's promise, and is tested here.
+- **Upgrades.** No step of indexing again loses a document, or changes its id, its text, its place in ties or `version`. No client is served until that work is finished, and the index then agrees with the documents by this build's word rules, however often it was interrupted. That a start changes nothing else, that the work comes to an end, and what's logged, are only tested.
 - **Paging.** A search's hits are the ids of exactly the view's matching documents, once each. No hit comes before one with a higher score. Each page has the next of those ids, and says where the rest begin. The scores themselves, including that a rare word counts for more, are only tested. So is reading the query's text as terms, and that a tie goes to the earlier PUT.
 - **Phrases.** A document has a phrase exactly when its words follow one another in the text of one field. How many times it's there, which affects the score, is only tested.
-- **Highlights.** Every hit has an excerpt, which is one of its document's fields' own text. It cuts no word in two, and is over 200 characters only if it's a single word. Its highlights are exactly the words in it that belong to a whole match, once each and in order, and there's at least one. Each covers a whole word, and never the `ox` of `fox`. That the excerpt is the best one is only tested.
+- **Highlights.** Every hit has an excerpt, copied exactly from one field of its document. It cuts no word in two, and is over 200 characters only if it's a single word. Its highlights are exactly the words in it that belong to a whole match, once each and in order, and there's at least one. Each covers a whole word, and never the `ox` of `fox`. That the excerpt is the best one is only tested.
 - **HTML.** Whatever a document says, a browser reads its `html` as just text and `mark` tags with no attributes, two for each highlight. A page's excerpts have `html` exactly if it was asked for, and nothing else in the page depends on that. Where the marks go and that they pair up, that the text reads as the excerpt does, the tidied whitespace and the `…` are only tested.
-- **Views.** Only OPEN, RESUME and CLOSE change a connection's view, and its search is always of that view. A refused RESUME leaves neither, and no other refused request changes the view. That OPEN gives the latest commit is only tested. That the snapshot behind a view doesn't change is the store library's promise, and is tested here.
-- **Tokens.** KEEP stores the connection's view and search under a token, and RESUME gives a connection exactly what its token holds. In the table of tokens, what a live one holds never changes, and it works until its seconds have passed since it was kept or last resumed, or a RELEASE names it. After that, resuming it gives nothing and doesn't renew it. There are never over 10,000, none is ended to make room, and a sweep removes just those that have ended. That the table is given the right time, that sweeps run and free the memory, that KEEP replies with the token that it stored, and what KEPT shows, are only tested. That no token is given twice rests on its 128 random bits.
-- **Transactions.** Each accepted edit joins the transaction, only COMMIT saves it, a COMMIT that's confirmed has applied it, and a transaction in which a request was refused can't be saved. Applying it leaves each id as its last edit says, and changes no other document. That a commit is all or nothing on disk, and survives a crash, is the store's promise, and is tested here.
-- **Replies.** No reply is held back while a later request runs.
+- **Views.** Only OPEN, RESUME and CLOSE change a connection's view, and its search is always of that view. A refused RESUME leaves no view or search, and no other refused request changes the view. That OPEN gives the latest commit, and that GET shows the view's document, are only tested.
+- **Tokens.** KEEP stores the connection's view and search under a token, and RESUME gives a connection exactly what its token holds, which never changes. While the server runs, a token works until its seconds have passed since it was kept or last resumed, unless a RELEASE names it first. Once its time is up, it can't be resumed or renewed. There are never over 10,000, and none is ended to make room. That RELEASE does end its token is only tested. So are reading the clock, freeing an ended token's memory, that KEEP replies with the token that it stored, and what KEPT shows. That no token is given twice rests on its 128 random bits.
+- **Transactions.** Each accepted edit joins the transaction, only COMMIT saves it, and a transaction in which a request was refused can't be saved. Applying it leaves each id as its last edit says, and changes no other document. No COMMIT gets `OK` before its edits have been applied. That `OK` also means that they were saved, and that a refusal other than `ERR maybe_saved` means that they weren't, are only tested.
+- **Replies.** A reply that's been written is sent before the connection's next request runs. That each is written straight away is only tested.
 
 **Where the proofs stop**
-- They're about the answers that are given. That a valid request gets one, and isn't refused or ended by a panic or a lack of memory, is only tested. So is reading a line as a command, passing its arguments on, and writing the reply as JSON.
+- They're about the answers that are given. That a valid request gets one, and that no panic or lack of memory ends a connection or stops the server, are only tested. So is reading a line as a command, passing its arguments on, and writing the reply as JSON.
 - Which characters count as letters, and which spellings as the same word, are only tested.
-- They take the store's word for what its tables do. They also suppose that another build's tables agree with one another, and that builds whose word rules have the same name split words alike. A test checks that src/words.stet takes no rule from another of the project's files.
+- They rely on the store library's promises: its tables work as it says, the snapshot behind a view never changes, and a commit or a step of an upgrade is saved whole or not at all, and then survives a crash. The snapshots and the saving are tested here.
+- For upgrades, they suppose that another build's tables agree with one another, and that builds whose word rules have the same name split words alike. A test checks that src/words.stet takes no rule from another of the project's files.
 
 **Checked on every commit:** there are as many documents as ids, and no word's key has a line break, which would keep it from being removed.
 
