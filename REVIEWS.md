@@ -51,3 +51,23 @@ A *wordy* document below is one from `wordy()` in test/kept_deletes.py, which ha
 - **A hyphen straight after a closing quote excludes.** `"Star Wars"-themed` leaves out the document that says `A Star Wars-themed party`, with no warning, and finds the other ones about Star Wars. The alternative is that `+` and `-` count only at the start or after whitespace.
 - **A footnote mark that's a letter hides its word.** `aspirin` doesn't find `Aspirinᵃ`. README.md says that superscripts such as `²` only separate words, but NOTES.md says that a letter's compatible forms match. Splitting there would also split `1ˢᵗ` and phonetic spellings.
 - **Only `html` is escaped,** as README.md says. A front end that shows a hit's `id`, `field` or `text` beside it, without escaping them, lets a writer put a script in its page. The alternative is to give escaped copies of the id and the field too.
+
+## 2027-01-07, second review
+The code is as the last review found it, so its five bugs still stand.
+
+**Tried on the built server:** the choice of excerpt for 17,000 hits, against a new model; 90 more spellings and queries; deeply nested JSON; connections that are silent for half an hour, slow, cut off or resemble HTTP; 300 writers at once; pages of Chinese, Russian and Korean books; 25 kills and shutdowns among eight writers; a data file that can't grow; minutes of steady replacing; restarts of a full server with ten shapes of data; upgrades of a full server; memory filled by readers alone; and small commits under an open view. No confirmed commit was lost or split. The only wrong excerpts were ties, as in bug 5 above.
+
+**Bug**
+1. **While a view is open, deleting documents one at a time uses up the memory, and ends sessions.** Unlike bugs 1 and 2 above, it needs no large commit, no full server and no token.
+   - Input: with `STET_MEMORY=96M`, put 20,000 wordy documents, of the 23,100 that fit. A reader sends OPEN and `SEARCH w5000`, and stays connected. A writer then deletes random documents, one to a commit. If that fails, it tries again after 0.2 s, and reconnects if it has to.
+   - Right: the writer gets `OK` or `ERR full`, and the reader goes on paging. README.md says that an old view can leave *writers* with `ERR full`, and NOTES.md that small reads go on.
+   - Seen: after about 1,300 DELETEs, commits got `ERR full`, or `ERR maybe_saved` though the disk was sound, and the writer was reset again and again. It was the same with 256M, after about 3,240 of 55,000. Of six runs with up to two minutes of retries, two reset the reader, which lost its view, and left a new connection with no reply for 15 s. In three others, the reader's `PAGE 0 10` got `ERR full`. The server answered again once the reader had gone.
+   - With no view, all 23,200 documents of a full server were deleted in this way with no refusal. With a token in place of the open view, the writer got `ERR full` after 548, and kept its connection.
+
+**For the owner to decide**
+- **An excerpt can be cut at an apostrophe or a decimal point, which changes its sense.** `you can't take it` ended as `you can …`, and `Give 2.5 mg` began as `… 5 mg`. By the word rules, no word was cut. The alternative is to cut at whitespace where there's some nearby.
+- **`html` keeps a right-to-left override (U+202E) that's never closed,** as NOTES.md says of control characters. In an inline element, that would reverse the front end's own text after it, though this wasn't tried in a browser. The alternative is to drop such characters, or to have README.md advise `<bdi>`.
+- **Readers who send the same query don't share its memory.** README.md says that tokens for the same SEARCH share it, but that holds only for several KEEPs after one request. With 256M and 100,000 short documents, sending its requests for page 1 with `SEARCH the` 104 times took memory from 23 MB to 191 MB, and the next KEEP got `ERR full`. Nothing was committed meanwhile. The alternative is to share equal searches of one version, or to say that they aren't shared.
+- **More look-alikes hide words.** The Kangxi radicals count as their characters, but those from U+2E80 to U+2EF3, which text from PDFs may also have, only separate words. So `長崎` doesn't find `⻑崎`, nor `青森` `⻘森`, and `日本` finds `日⻄本`. Also, `п'ять` doesn't find `пʼять` (U+02BC), `محمد` doesn't find it stretched with U+0640, and `install` doesn't find `1️⃣Install`. Folding these means indexing again.
+- **Only an ASCII hyphen excludes.** `fox –wolf`, with the dash that a word processor puts there, seeks `wolf` with no warning, and so do `－` and `−`. Curly quotes are allowed for that very reason. The alternative is to take these as `-` at a term's start.
+- **A line has a minute to arrive, which README.md's limits don't say.** A PUT of 1 MB at 12 KB/s was cut off with no reply, which ends the connection's view and transaction. The alternative is to time only the silences.
