@@ -112,11 +112,14 @@ fn ModelDocument.matches(self, terms: [ModelTerm]) -> Bool {
 // The documents are in the order that they were put.
 data Model { documents: List<ModelDocument>, sought: List<List<Lexeme>> }
 
+fn Model.frequency(self, lexeme: Lexeme) -> Int {
+  @documents.count(document => document.count([lexeme]) > 0)
+}
+
 fn Model.weight(self, phrase: [Lexeme]) -> F64 {
   var weight = 0.0
   for lexeme in phrase {
-    frequency = @documents.count(document => document.count([lexeme]) > 0)
-    weight += (F64(@documents.size + 1) / (F64(frequency) + 0.5)).ln()
+    weight += (F64(@documents.size + 1) / (F64(@frequency(lexeme)) + 0.5)).ln()
   }
 
   weight
@@ -133,26 +136,49 @@ fn Model.score(self, document: ModelDocument) -> F64 {
   score
 }
 
-// Returns the weight of the different phrases that are wholly between two offsets, or that begin at
+// Describes what each word adds to a score, with no rounding. That depends only on the word's
+// frequency, and on one fraction, which is given in its lowest terms.
+fn Model.amounts(self, document: ModelDocument) -> List<(Int, Int, Int)> {
+  length = @documents.sum(other => other.length()) + 3 * document.length() * @documents.size
+  var amounts = List<(Int, Int, Int)>()
+  for phrase in @sought {
+    count = document.count(phrase)
+    if count == 0 { continue }
+    common = length.gcd(count)
+    for lexeme in phrase {
+      amounts.push((@frequency(lexeme), length / common, count / common))
+    }
+  }
+
+  amounts.sorted()
+}
+
+// Returns the words of the different phrases that are wholly between two offsets, or that begin at
 // the first and are too long for any excerpt.
-fn Model.weight_between(self, field: ModelField, start: Int, end: Int) -> F64 {
-  var weight = 0.0
+fn Model.words_between(self, field: ModelField, start: Int, end: Int) -> List<Lexeme> {
+  var words = List<Lexeme>()
   for phrase in @sought {
     is_shown = field.matches_of(phrase).any(span => {
       (start <= span.start and span.end <= end) or (span.start == start and span.end > start + 200)
     })
 
-    if is_shown { weight += @weight(phrase) }
+    if is_shown { words.extend(phrase) }
   }
 
-  weight
+  words
+}
+
+fn Model.frequencies(self, words: [Lexeme]) -> List<Int> {
+  words.map(lexeme => @frequency(lexeme)).sorted()
 }
 
 const rounding = 1e-9
 
-fn ModelDocument.field_for(self, shown: Excerpt) -> ModelField {
-  @fields[shown.field.trim_prefix("f").to_int() else panic("fields are numbered")]
+fn field_number(shown: Excerpt) -> Int {
+  shown.field.trim_prefix("f").to_int() else panic("fields are numbered")
 }
+
+fn ModelDocument.field_for(self, shown: Excerpt) -> ModelField { @fields[field_number(shown)] }
 
 fn Model.check_excerpt(self, document: ModelDocument, shown: Excerpt) {
   field = document.field_for(shown)
@@ -170,10 +196,20 @@ fn Model.check_excerpt(self, document: ModelDocument, shown: Excerpt) {
   expect shown.highlights == marked and not marked.is_empty()
 
   // No other 200 characters of the document have more weight.
-  weight = @weight_between(field, shown.start, shown.end)
+  words = @words_between(field, shown.start, shown.end)
+  weight = @weight(words)
   for other in document.fields {
     for word in other.spans {
-      expect @weight_between(other, word.start, word.start + 200) <= weight + rounding
+      expect @weight(@words_between(other, word.start, word.start + 200)) <= weight + rounding
+    }
+  }
+
+  // No earlier passage has words that are just as rare.
+  for number, other in document.fields {
+    for span in @sought.flat_map(phrase => other.matches_of(phrase)) {
+      if (number, span.start) >= (field_number(shown), shown.start) { continue }
+      earlier = @words_between(other, span.start, span.start + 200)
+      expect @frequencies(earlier) != @frequencies(words)
     }
   }
 }
@@ -210,13 +246,17 @@ fn all_hits(search: Search, size: PageSize, format: Format) -> List<ShownHit> {
   }
 }
 
+fn search_for(view: View, terms: [ModelTerm]) -> Search {
+  view.search(query.parse(terms.map(term => term.typed()).join(" ")))
+}
+
 fn check_search(view: View, documents: List<ModelDocument>, terms: [ModelTerm]) {
   var model = Model { documents, sought: [] }
   for term in terms {
     if term.role is not :excluded { model.sought.push_unique(term.phrase) }
   }
 
-  search = view.search(query.parse(terms.map(term => term.typed()).join(" ")))
+  search = search_for(view, terms)
   hits = all_hits(search, 2, :plain)
   with_html = all_hits(search, 3, :html)
   expect with_html.size == hits.size
@@ -225,10 +265,14 @@ fn check_search(view: View, documents: List<ModelDocument>, terms: [ModelTerm]) 
   expect hits.map(hit => hit.id).sorted() == matching.map(it => "{it.name.name}").sorted()
   expect search.total() == matching.size
 
-  var order = List<(F64, Size)>()
+  var order = List<(F64, Size)>(), scores = Map<List<(Int, Int, Int)>, F64>()
   for i, hit in hits {
     at = documents.find_where(it => it.name.name == hit.id) else panic("the ids were compared")
     expect (hit.score - model.score(documents[at])).abs() < rounding
+
+    // Documents whose words add the same amounts have exactly the same score.
+    expect scores.get_or_insert(model.amounts(documents[at]), hit.score) == hit.score
+
     shown = hit.excerpt else panic("a hit has an excerpt")
     model.check_excerpt(documents[at], shown)
     expect shown.html is none
@@ -349,4 +393,59 @@ test "phrases of more words than an excerpt holds agree with the model" (
   terms =
     [each(35, 60), 4].map(size => optional(all[rng.below(all.size - size + 1)..][..size], quoting))
   check_one_document(fields, terms)
+}
+
+// ## Ties
+
+// The other tests' documents seldom tie. Here, swapping two words in each text gives another text
+// of the same index, so those words are equally rare, and the two texts match equally well.
+test "ties go to the earlier document or passage, whatever the order of the query" (seed: u16) {
+  var rng = random.new(seed)
+  lexemes: List<Lexeme> = [:fox, :street, :cafe, :water, :town]
+  texts = List.filled_by(3, _ => List.filled_by(2 + rng.below(6), _ => lexemes[rng.below(5)]))
+  pair = [texts[0], swapped(texts[0])].map(text => field_of(spaced(text)))
+  far_apart = field_of(spaced(texts[1] + [Lexeme.long] + swapped(texts[1])))
+  documents = [
+    ModelDocument { name: :a, fields: [pair[0]] },
+    ModelDocument { name: :b, fields: [pair[1]] },
+    ModelDocument { name: :c, fields: pair },
+    ModelDocument { name: :d, fields: [far_apart] },
+    ModelDocument { name: :e, fields: [field_of(spaced(texts[2] + swapped(texts[2])))] },
+  ]
+  view = View(Frozen.of(helpers.index_of(documents.map(it => it.put()))))
+
+  phrase = texts[rng.below(2)].first_items(each(1, 4))
+  var terms = lexemes.map(it => optional([it])) + [optional(phrase), optional(swapped(phrase))]
+  hits = all_hits(search_for(view, terms), 5, :plain)
+  rng.shuffle(edit terms)
+  expect all_hits(search_for(view, terms), 5, :plain) == hits
+  check_search(view, documents, terms)
+}
+
+fn swapped(text: [Lexeme]) -> List<Lexeme> {
+  text.map(lexeme => match lexeme {
+    :fox => Lexeme.town
+    :town => Lexeme.fox
+    else => lexeme
+  })
+}
+
+fn spaced(text: [Lexeme]) -> List<Token> {
+  text.map(lexeme => Token { lexeme, is_fancy: false, gap: :space })
+}
+
+// A word counts for as much once in 1 word as 2 times in 3 or 3 times in 5, if the average is 3.
+test "documents of different lengths tie if a word's count makes up for it" {
+  third: Size = each(1..8)  // of the average length
+  count: Size = each(2, 3)
+  longer = count * (1 + third) - third
+  texts = [(1, 1), (count, longer), (0, 15 * third - 1 - longer), (0, 0), (0, 0)]
+  documents = Name.all.map(name => {
+    (foxes, length) = texts[Int(name)]
+    text = List.filled_by(length, i => if i < foxes { Lexeme.fox } else { Lexeme.cafe })
+    ModelDocument { name, fields: [field_of(spaced(text))] }
+  })
+
+  view = View(Frozen.of(helpers.index_of(documents.map(it => it.put()))))
+  check_search(view, documents, [optional([:fox])])
 }
