@@ -20,6 +20,7 @@ None.
 14. An excerpt's `html` is safe to put in my page. Whatever a document says is shown as text, and the only tags are its highlights' `<mark>` and `</mark>`.
 15. Asking for `html` changes nothing else in a reply, and a PAGE without it has none.
 16. A hit's `html` is the same on any connection, for as long as its view is open or kept.
+17. The order of my query's terms changes no score, no hit's place and no excerpt, and ties go to the earlier document or passage.
 
 ## Other rules
 **Words**

@@ -66,7 +66,7 @@ If something else cuts a data file short after a crash, the commits that were cu
 - `i`, `I`, `ı` and `İ` all match, also where the dot is written as U+0307. Other accents count.
 - Superscripts such as `²` may be footnote marks, so they only separate words. So do symbols such as `™` and `㎏`, the zero-width space and the zero-width non-joiner. Thai `ำ` doesn't match its two parts.
 
-**Ranking** is by BM25, with the view's word frequencies and document lengths. A phrase weighs as much as its words together. Ties go to the document that was put earlier.
+**Ranking** is by BM25, with the view's word frequencies and document lengths. A phrase weighs as much as its words together. Documents whose terms add the same amounts get exactly the same score, whatever the order of the query, and ties go to the one that was put earlier.
 
 **An excerpt** is up to 200 characters of one field, around the passage whose different terms weigh most. Its `start` and `end`, and those of its highlights, count Unicode code points from the beginning of that field's text. `end` is exclusive.
 
@@ -128,9 +128,9 @@ A build from before the rules were recorded won't start on upgraded data, so cop
 **Proved**
 - **The index.** It starts out agreeing with the documents, and every commit keeps it so. Each id leads to one document, each word is listed at exactly its fields and positions, and the words' frequencies and the total length are right.
 - **Upgrades.** No step of indexing again loses a document, or changes its id, its text, its place in ties or `version`. No client is served until that work is finished, and the index then agrees with the documents by this build's word rules, however often it was interrupted. That a start changes nothing else, that the work comes to an end, and what's logged, are only tested.
-- **Paging.** A search's hits are the ids of exactly the view's matching documents, once each. No hit comes before one with a higher score. Each page has the next of those ids, and says where the rest begin. The scores themselves, including that a rare word counts for more, are only tested. So is reading the query's text as terms, and that a tie goes to the earlier PUT.
+- **Paging.** A search's hits are the ids of exactly the view's matching documents, once each. No hit comes before one with a higher score. Each page has the next of those ids, and says where the rest begin. The scores themselves, including that a rare word counts for more, are only tested. So is reading the query's text as terms, that equal matches get equal scores in any order of the query, and that a tie goes to the earlier PUT.
 - **Phrases.** A document has a phrase exactly when its words follow one another in the text of one field. How many times it's there, which affects the score, is only tested.
-- **Highlights.** Every hit has an excerpt, copied exactly from one field of its document. It cuts no word in two, and is over 200 characters only if it's a single word. Its highlights are exactly the words in it that belong to a whole match, once each and in order, and there's at least one. Each covers a whole word, and never the `ox` of `fox`. That the excerpt is the best one is only tested.
+- **Highlights.** Every hit has an excerpt, copied exactly from one field of its document. It cuts no word in two, and is over 200 characters only if it's a single word. Its highlights are exactly the words in it that belong to a whole match, once each and in order, and there's at least one. Each covers a whole word, and never the `ox` of `fox`. That the excerpt is the best one, and the earliest of those, is only tested.
 - **HTML.** Whatever a document says, a browser reads its `html` as just text and `mark` tags with no attributes, two for each highlight. A page's excerpts have `html` exactly if it was asked for, and nothing else in the page depends on that. Where the marks go and that they pair up, that the text reads as the excerpt does, the tidied whitespace and the `…` are only tested.
 - **Views.** Only OPEN, RESUME and CLOSE change a connection's view, and its search is always of that view. A refused RESUME leaves no view or search, and no other refused request changes the view. That OPEN gives the latest commit, and that GET shows the view's document, are only tested.
 - **Tokens.** KEEP stores the connection's view and search under a token, and RESUME gives a connection exactly what its token holds, which never changes. While the server runs, a token works until its seconds have passed since it was kept or last resumed, unless a RELEASE names it first. Once its time is up, it can't be resumed or renewed. There are never over 10,000, and none is ended to make room. That RELEASE does end its token is only tested. So are reading the clock, freeing an ended token's memory, that KEEP replies with the token that it stored, and what KEPT shows. That no token is given twice rests on its 128 random bits.

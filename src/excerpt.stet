@@ -5,11 +5,12 @@ import json { Json }
 import ./document { Field }
 import ./html_line
 import ./query { Phrase }
+import ./scoring { Points }
 import ./words { Span, Word }
 
 const max_size = 200  // in characters
 
-pub data Sought { phrase: Phrase, weight: F64 }
+pub data Sought { phrase: Phrase, weight: Points }
 
 // Every offset counts characters from the start of the field's text.
 pub data Excerpt is Json {
@@ -22,7 +23,7 @@ pub data Excerpt is Json {
 }
 
 // A run of words that begins with a match, and the total weight of the different phrases in it.
-type Passage { first: Size, last: Size, weight: F64 }
+type Passage { first: Size, last: Size, weight: Points }
   claim @first <= @last
 
 // Whether the words from `start` on are those of a phrase.
@@ -108,7 +109,7 @@ pub fn best(fields: [Field], sought: [Sought]) -> Excerpt? {
     }
   }
 
-  var chosen: Excerpt? = none, chosen_weight = 0.0
+  var chosen: Excerpt? = none, chosen_weight = 0
   for field in fields {
     (excerpt, weight) = best_in(field, sought) else continue
     if chosen is none or weight > chosen_weight {
@@ -121,7 +122,7 @@ pub fn best(fields: [Field], sought: [Sought]) -> Excerpt? {
 }
 
 // Returns one field's best excerpt, and its weight.
-fn best_in(field: Field, sought: [Sought]) -> (Excerpt, F64)? {
+fn best_in(field: Field, sought: [Sought]) -> (Excerpt, Points)? {
   claim if result is some((excerpt, _)) {
     excerpt.html is none and is_faithful(excerpt, field, sought)
   }
@@ -190,7 +191,7 @@ fn best_passage(found: [Word], sought: [Sought]) -> Passage? {
 
 // A match that begins the passage counts even if it's too long to be shown whole.
 fn passage_from(first: Size, found: [Word], sought: [Sought], next_starts: [Size?]) -> Passage {
-  var passage = Passage { first, last: first, weight: 0.0 }
+  var passage = Passage { first, last: first, weight: 0 }
   for i, term in sought {
     start = next_starts[i] else continue
     last = start + term.phrase.size - 1

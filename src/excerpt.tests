@@ -3,7 +3,7 @@ import ./helpers { fields_of }
 // Each phrase weighs twice as much as the one before it.
 fn excerpt_of(texts: [Str], phrases: [Str]) -> Excerpt {
   sought = List.filled_by(phrases.size, i => {
-    Sought { phrase: words.keys_of(phrases[i]), weight: F64(1 << i) }
+    Sought { phrase: words.keys_of(phrases[i]), weight: 1 << i }
   })
 
   best(fields_of(texts), sought) else panic("nothing matched")
@@ -28,7 +28,7 @@ expect marked(["🦊 İ Straße cafe\u{301}."], ["strasse", "café"]) == "🦊 �
 expect marked(["京都と東京"], ["東京"]) == "京都と[東][京]"
 expect marked(["red hen, red fox, old fox"], ["red fox"]) == "red hen, [red] [fox], old fox"
 expect marked(["a b c"], ["a b", "b c", "b"]) == "[a] [b] [c]"
-expect best(fields_of(["red", "fox"]), [Sought { phrase: ["red", "fox"], weight: 1.0 }]) is none
+expect best(fields_of(["red", "fox"]), [Sought { phrase: ["red", "fox"], weight: 1 }]) is none
 
 test "the weightiest field is shown, or the first of those that tie" {
   expect marked(["fox fox fox", "a lynx", "lynx b"], ["fox", "lynx"]) == "a [lynx]"

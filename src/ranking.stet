@@ -1,7 +1,7 @@
 // Decides which documents match a query, puts them in order, and cuts them into pages.
 import ./index { Index, Number }
 import ./query { Phrase, Query, Term }
-import ./scoring
+import ./scoring { Points }
 
 pub data Hit { number: Number, score: F64 }
 
@@ -38,7 +38,7 @@ pub fn Ranking.page(self, offset: Size, size: PageSize) -> ([Hit], Size?) {
 }
 
 // A document's score so far, and how many of the required terms it has.
-data Tally { score: F64 = 0.0, required: Size = 0 }
+data Tally { points: Points = 0, required: Size = 0 }
 
 pub spec fn Ranking.has(self, number: Number) -> Bool {
   any hit in @hits { hit.number == number }
@@ -106,25 +106,23 @@ pub fn rank(index: Index, query: Query) -> Ranking {
 }
 
 // A phrase weighs as much as its words do together.
-pub fn weight(index: Index, phrase: Phrase) -> F64 {
-  var total = 0.0
-  for key in phrase {
-    total += scoring.rarity(index.frequency(key), index.document_count())
-  }
+pub fn weight(index: Index, phrase: Phrase) -> Points {
+  rarities_of(index, phrase).sum(rarity => scoring.to_points(rarity))
+}
 
-  total
+fn rarities_of(index: Index, phrase: Phrase) -> List<F64> {
+  phrase.map(key => scoring.rarity(index.frequency(key), index.document_count()))
 }
 
 fn tally_sought(index: Index, query: Query) -> Map<Number, Tally> {
   claim if index.is_valid() { are_tallied(result, index, query.sought) }
 
-  // This is only used if a word is found, so neither number is 0.
-  average_length = F64(index.total_length) / F64(index.document_count())
+  documents = index.document_count()
   var tallies = Map<Number, Tally>()
   for done, term in query.sought {
     invariant if index.is_valid() { are_tallied(tallies, index, query.sought[..done]) }
 
-    term_weight = weight(index, term.phrase)
+    rarities = rarities_of(index, term.phrase)
     spec earlier = tallies
     holders = index.search(term.phrase)
     for at, found in holders {
@@ -136,8 +134,10 @@ fn tally_sought(index: Index, query: Query) -> Map<Number, Tally> {
               + if is_counted and term.role is :required { 1 } else { 0 }
       }
 
+      // Each word is rounded by itself, so it adds the same in a phrase as it does alone.
+      strength = scoring.strength(found.count, found.length, index.total_length, documents)
       edit tally = tallies.get_or_insert(found.number, Tally {})
-      tally.score += term_weight * scoring.strength(found.count, found.length, average_length)
+      tally.points += rarities.sum(rarity => scoring.to_points(rarity * strength))
       if term.role is :required { tally.required += 1 }
     }
   }
@@ -154,7 +154,7 @@ fn in_order(tallies: Map<Number, Tally>) -> Ranking {
 
   claim every hit in result.hits { tallies.has(hit.number) }
 
-  var hits = tallies.map((number, tally) => Hit { number, score: tally.score })
+  var hits = tallies.map((number, tally) => Hit { number, score: scoring.to_score(tally.points) })
   hits.sort_by(hit => (-hit.score, hit.number))
   Ranking { hits }
 }

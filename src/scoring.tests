@@ -1,6 +1,6 @@
 expect rarity(1, 3).to_fixed(6) == "0.980829"
-expect strength(1, 10, 10.0) == 1.0
-expect strength(2, 20, 10.0).to_fixed(6) == "1.073171"
+expect strength(1, 10, 30, 3) == 1.0
+expect strength(2, 20, 30, 3).to_fixed(6) == "1.073171"
 
 test "a rarer word weighs more, and even the commonest weighs something" {
   documents = each(1, 2, 1_000, 1_000_000_000)
