@@ -1,5 +1,6 @@
 #!/usr/bin/env python3
 """Sends the largest requests that the limits allow, and then fills the server's memory."""
+import hashlib
 import itertools
 import shutil
 import string
@@ -27,6 +28,22 @@ def largest_transactions():
     assert client.ask("OPEN") == {"version": 3, "documents": 10_002}
     assert [hit["id"] for hit in client.hits('"' + " ".join(WORDS[:64]) + '"')] == ["a"]
     assert len(client.hits(" ".join(WORDS[100:10_000:156]))) == 64 * 25 + 1
+
+
+def replaced_sums():
+    """Its 15.5 MiB are within the limit, but the index repeats each sum three times more."""
+    client = Client()
+    old, new = (
+        [hashlib.sha256(f"{name}{i}".encode()).hexdigest() for i in range(250_000)]
+        for name in ["old", "new"]
+    )
+    for sums in [old, new]:
+        bodies = [" ".join(sums[i : i + 250]) for i in range(0, 250_000, 250)]
+        client.commit({f"d{i}": {"body": body} for i, body in enumerate(bodies)})
+
+    assert client.ask("OPEN") == {"version": 2, "documents": 1_000}
+    assert [hit["id"] for hit in client.hits(new[-1])] == ["d999"]
+    assert client.hits(old[-1]) == []
 
 
 def longest_lines():
@@ -116,9 +133,10 @@ with server():
     largest_transactions()
     longest_lines()
 
-shutil.rmtree("data")
-with server():
-    largest_page()
+for scenario in [replaced_sums, largest_page]:
+    shutil.rmtree("data")
+    with server():
+        scenario()
 
 for scenario in [longest_phrase, full_memory, search_that_does_not_fit]:
     shutil.rmtree("data")
