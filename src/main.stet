@@ -17,6 +17,9 @@ data Options is cli.Cli {
   data: cli.File?,      // the folder that holds the index (data by default)
 }
 
+// A transaction's own limits bound what it writes, which can be twice the store's usual limit.
+const store_options = saved_state.Options { max_change_bytes: system.no_limit }
+
 fn run_listener(address: net.Address) {
   has_listened = listener.serve(
     address.host,
@@ -39,7 +42,7 @@ fn main() {
   system.private_file_modes()  // so that this machine's other users can't read what it saves
   options = cli.read<Options>("search")
   data: Path = options.data?.path() else "data"
-  with saved_state.Store = database.open_in(data, saved_state.Options {}) {
+  with saved_state.Store = database.open_in(data, store_options) {
     database.upkeep().run(() => {
       upgrade.finish()
       with Tokens = TokenTable() { run_listener(options.listen) }
