@@ -17,6 +17,7 @@ class Refused(Exception):
 class Client:
     def __init__(self):
         self.socket = socket.create_connection(("127.0.0.1", PORT), timeout=60)
+        self.socket.setsockopt(socket.IPPROTO_TCP, socket.TCP_NODELAY, 1)
         self.replies = self.socket.makefile("rb")
 
     def close(self):
@@ -44,6 +45,19 @@ class Client:
         for id, fields in documents.items():
             self.ask(f"DELETE {id}" if fields is None else put(id, fields))
         return self.ask("COMMIT")
+
+    def try_commit(self, documents):
+        """Returns whether it was saved. It sends many lines at once, and allows only ERR full."""
+        edits = [f"DELETE {id}" if it is None else put(id, it) for id, it in documents.items()]
+        requests, replies = ["BEGIN", *edits, "COMMIT"], []
+        for start in range(0, len(requests), 500):
+            some = requests[start : start + 500]
+            self.socket.sendall("".join(line + "\n" for line in some).encode())
+            replies += [self.replies.readline() for _ in some]
+
+        refusal = next((reply for reply in replies if not reply.startswith(b"OK")), None)
+        assert refusal is None or refusal.startswith(b"ERR full "), refusal or "no reply"
+        return refusal is None
 
     def hits(self, query, page_size=100, html=False):
         total = self.ask(f"SEARCH {query}")["total"]
