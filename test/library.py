@@ -13,11 +13,30 @@ def wordy(count=100):
     return {"body": " ".join(f"w{int(20_000 ** rng.random())}" for _ in range(count))}
 
 
+def words(count, vocabulary, size=1):
+    return {"body": " ".join(f"{word:0{size}}" for word in rng.sample(range(vocabulary), count))}
+
+
+# How to make a document from its number, how many to put at a time, and the size of their ids. In
+# some, every 20th is much lighter or heavier than those that it's stored beside.
+SHAPES = {
+    "wordy": (lambda n: wordy(), 50, 1),
+    "stubs": (lambda n: {"body": "page" + "." * 700 if n % 20 else "stub"}, 500, 1),
+    "repeats": (lambda n: {"body": "a b " * (150 if n % 20 else 1)}, 100, 1),
+    "glossaries": (lambda n: words(1_500 if n % 20 == 0 else 10, 30_000), 20, 1),
+    "dictionaries": (lambda n: words(5_000, 20_000), 1, 1),
+    "long words": (lambda n: words(20, 5_000, size=120), 20, 1),
+    "long ids": (lambda n: {"body": "fox"}, 100, 1_000),
+    "books": (lambda n: {"body": "book" + "." * 50_000}, 10, 1),
+}
+
+
 class Library:
     """A writer that knows what the server should hold."""
 
-    def __init__(self):
-        self.writer, self.ids, self.version, self.next_number = Client(), [], 0, 0
+    def __init__(self, id_size):
+        self.writer, self.id_size = Client(), id_size
+        self.ids, self.version, self.next_number = [], 0, 0
 
     def commit(self, documents):
         is_saved = self.writer.try_commit(documents)
@@ -25,7 +44,7 @@ class Library:
         return is_saved
 
     def put(self, documents):
-        added = {f"d{self.next_number + i}": fields for i, fields in enumerate(documents)}
+        added = {f"d{n:0{self.id_size}}": it for n, it in enumerate(documents, self.next_number)}
         if not self.commit(added):
             return False
         self.ids += added
@@ -80,9 +99,9 @@ def keep():
 
 
 @contextlib.contextmanager
-def library(memory):
+def library(memory, id_size=1):
     with server(STET_MEMORY=memory):
-        made = Library()
+        made = Library(id_size)
         yield made
         made.check()
     shutil.rmtree("data")
