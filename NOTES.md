@@ -21,6 +21,9 @@ None.
 15. Asking for `html` changes nothing else in a reply, and a PAGE without it has none.
 16. A hit's `html` is the same on any connection, for as long as its view is open or kept.
 17. The order of my query's terms changes no score, no hit's place and no excerpt, and ties go to the earlier document or passage.
+18. No commit, of any size, ends a connection, costs a reader its view, or stops the server answering. If memory is too short for it, it gets `ERR full` and saves nothing.
+19. Deleting doesn't lock out writers. A server that had room to spare still takes my PUT afterwards, once its old views and tokens have ended.
+20. I can empty a full server that has no old view.
 
 ## Other rules
 **Words**
@@ -51,12 +54,12 @@ None.
 - OPEN, CLOSE and a refused SEARCH each end the current search, though not for a token that keeps it. A page past the end is empty.
 - Except for a RESUME, `ERR interrupted` and `ERR full` leave the view as it was, and a PAGE that got either can be asked for again.
 - After the disk fails to sync, commits get `ERR not_saved` until it works again, while reading goes on.
-- When memory is short, PUT gets `ERR full`, and so does any other request that needs more than is left. Small reads go on, and so does deleting, though a transaction may be held to 100 edits, or be refused to leave room for tokens (below). If there's no room even to receive a line or to send its reply, the connection is closed.
+- A commit that's large, or that comes when memory is short, waits for the others to be saved.
+- When memory is short, PUT gets `ERR full`, and so does any other request that needs more than is left. Small reads go on, and so does deleting, as far as README.md says. Past 75%, a transaction is held to 100 edits. If there's no room even to receive a line or to send its reply, the connection is closed.
 
 **Tokens**
 - A token is matched exactly, so in capitals or with more words after it, it isn't live. A bare RELEASE gets `OK`.
 - A RESUME that isn't UTF-8, or a KEPT with anything after it, isn't a command, and closes the connection.
 - `seconds` is written in digits alone, so `+5` is refused and `005` is 5.
 - KEEP gives `ERR bad_keep` before `ERR no_view`, and that before `ERR full`.
-- While there's a token and memory is short, a COMMIT gets `ERR full` if what it has to copy of the index would take memory past 90%, even if it only deletes. That leaves room for RESUME, KEPT and RELEASE. A smaller transaction may fit.
 - Only RESUME renews a token. PAGE, GET and SEARCH don't, and nor does a KEEP of the resumed view. Renewing doesn't change its place in KEPT.

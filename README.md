@@ -53,32 +53,34 @@ A request is one line of UTF-8, and so is its reply: `OK`, `OK` and some JSON, o
 
 Any `ERR` during a transaction spoils it, and its COMMIT then saves nothing. If a COMMIT gets `ERR maybe_saved` or no reply, it was saved either whole or not at all.
 
-A view that isn't kept ends with its connection, and has no greatest age. Any view keeps replaced and deleted documents in memory, so one old view can leave writers with `ERR full`.
+A view that isn't kept ends with its connection, and has no greatest age. Any view keeps replaced and deleted documents in memory, so one old view can leave writers with `ERR full`, even to delete.
 
 If something else cuts a data file short after a crash, the commits that were cut off are lost. The server logs a line, and starts without them.
 
-**Queries.** A term is a `word` or a `"quoted phrase"`. `+` before it requires it, and `-` excludes it. Without either it's optional, even if it's quoted. A document matches if it has every required term, no excluded one, and at least one term that isn't excluded.
+**Queries.** A term is a `word` or a `"quoted phrase"`. `+` before it requires it, and `-` excludes it. Without either it's optional, even if it's quoted. A document matches if it has every required term, no excluded one, and at least one term that isn't excluded. Only the ASCII `-` excludes. It counts straight after a closing quote too, so `"Star Wars"-themed` excludes `themed`.
 
 **Words.** A word is a run of letters and digits, and its case is ignored. These rules are the same in documents and queries.
 - A soft hyphen (U+00AD), a zero-width joiner (U+200D), a word joiner (U+2060) or a variation selector (U+FE00 to U+FE0F, U+E0100 to U+E01EF) belongs to the word that it follows, if any, and is ignored when words are compared. Highlights cover it, and offsets count it.
 - The subscripts `₀` to `₉` count as the digits, so `CO2` finds `CO₂`.
 - A Kangxi radical (U+2F00 to U+2FD5) counts as its compatible form, so `金魚` finds `⾦魚`.
 - `i`, `I`, `ı` and `İ` all match, also where the dot is written as U+0307. Other accents count.
-- Superscripts such as `²` may be footnote marks, so they only separate words. So do symbols such as `™` and `㎏`, the zero-width space and the zero-width non-joiner. Thai `ำ` doesn't match its two parts.
+- Superscript digits such as `²` may be footnote marks, so they only separate words. So do symbols such as `™` and `㎏`, the zero-width space and the zero-width non-joiner. Thai `ำ` doesn't match its two parts.
+- A superscript letter such as `ᵃ` is part of its word. No other look-alikes are folded.
 
 **Ranking** is by BM25, with the view's word frequencies and document lengths. A phrase weighs as much as its words together. Documents whose terms add the same amounts get exactly the same score, whatever the order of the query, and ties go to the one that was put earlier.
 
-**An excerpt** is up to 200 characters of one field, around the passage whose different terms weigh most. Its `start` and `end`, and those of its highlights, count Unicode code points from the beginning of that field's text. `end` is exclusive.
+**An excerpt** is up to 200 characters of one field, around the passage whose different terms weigh most. Its `start` and `end`, and those of its highlights, count Unicode code points from the beginning of that field's text. `end` is exclusive. It may be cut at any punctuation, even in `can't` or `2.5`.
 
 **An excerpt's `html`** is the excerpt as one line, to put straight into a page as an element's content: `… The red <mark>fox</mark> hunts …`. Each PAGE chooses whether to have it, and the rest of the reply is the same either way. Anything else after the size, even `HTML`, gets `ERR bad_page`.
 - Each highlight is between its own `<mark>` and `</mark>`, even where two touch.
 - The document's `&`, `<`, `>`, `"` and `'` become `&amp;`, `&lt;`, `&gt;`, `&quot;` and `&#39;`, so any markup in it is shown as text. Only `html` is escaped, so a front end still has to escape the `id`, `field` or `text` if it shows them.
+- Characters that change the direction of text are kept, so put it in a `<bdi>` element.
 - Each run of spaces, tabs, carriage returns and line feeds becomes one space, or nothing at either end of the excerpt. A no-break space stays.
 - `…` and a space come first if the excerpt starts after its field does. A space and `…` come last if it ends before its field does.
 
 | Limit | |
 |-|-|
-| A line | 1 MiB |
+| A line | 1 MiB, and a minute to arrive |
 | An id, which has no whitespace, or a field's name | 1,024 bytes |
 | A transaction | 10,000 edits, 16 MiB, 250,000 words added and 250,000 removed |
 | A query | 64 words and 4,096 bytes |
@@ -89,6 +91,13 @@ If something else cuts a data file short after a crash, the commits that were cu
 | Live tokens | 10,000 |
 
 The index is kept in memory, up to the limit in `STET_MEMORY`. On four cores, 100,000 documents of 150 words took 500 MB, 77 s to index and 6 s to load again. A search for a word that's in nearly all of them took 25 ms, and a page of 100 hits took 3 ms.
+
+## When memory is short
+PUTs get `ERR full` once 70% of the memory is in use. A commit also needs memory of its own, even if it only deletes, since it copies each part of the index that it changes. Deleting 100 scattered documents of 100 words takes about 10 MB. If there's too little, COMMIT gets `ERR full` and saves nothing, and a smaller transaction may fit.
+- A commit goes ahead if it would keep memory within 73%, or 75% if it removes and replaces nothing.
+- If no view or token is older than the latest commit, one that needs at most 11% of the memory may take it to 86% while it's saved. So may one DELETE of a document with up to twice the average number of different words. That's how to empty a full server: end the old views and tokens, and delete in small commits.
+
+What deleting frees is scattered, and much of it goes on counting as in use until a restart. So PUTs may go on to just under 75%, until they've used the room that there was before, and as much as was deleted. A server that was within a few percent of full can still be left with no room by deleting. So can a single DELETE that needs more than the 11%.
 
 ## Paging on other connections
 A front end with a pool of connections sends this for page 1, and puts the token from the last reply in its link to page 2:
@@ -109,11 +118,9 @@ CLOSE stops an idle connection from holding the view after its token has ended. 
 
 A token is 32 hex digits, drawn at random. Any number of connections may resume it at once, and what it holds never changes. It ends when its `seconds` have passed since its KEEP or its latest RESUME, when it's released, or at a restart. Setting the machine's clock has no effect. A connection that has the view then still has it, and the memory that only the token held is free within five seconds.
 
-KEEP gets `ERR full` if there are 10,000 live tokens, or if memory is too short for a PUT. No token is ended to make room, so use KEPT to see what's holding old data. RESUME, RELEASE and KEPT go on when memory is short. To leave room for them, a COMMIT may then get `ERR full` even if it only deletes, until the tokens have ended.
+KEEP gets `ERR full` if there are 10,000 live tokens, or if memory is too short for a PUT. No token is ended to make room, so use KEPT to see what's holding old data. RESUME, RELEASE and KEPT go on when memory is short.
 
-**Memory.** A kept search takes 16 bytes for each hit, so 1.6 MB for 100,000 hits, plus its query's words and up to 200 bytes for the token. Tokens for the same SEARCH share it. Keeping a view copies no documents, but the view holds the old parts of the index that later commits change, which is typically 1.5 KB for each different word of a document that's put or deleted. With 20,000 documents of 100 words, a thousand kept views that were each one PUT apart took 340 MB, and commits and searches were about as fast as with none.
-
-What an old view frees may be scattered among what's still in use, and then it goes on counting toward the limit. In one run, deleting a random 14% of the documents under a token took memory from 53% to 89%, and RELEASE only brought it back to 75%, where PUTs are still refused. Deleting all of them gave it all back. A restart does too.
+**Memory.** A kept search takes 16 bytes for each hit, so 1.6 MB for 100,000 hits, plus its query's words and up to 200 bytes for the token. Tokens share it only if they come from one SEARCH request. Keeping a view copies no documents, but the view holds the old parts of the index that later commits change, which is typically 1.5 KB for each different word of a document that's put or deleted. With 20,000 documents of 100 words, a thousand kept views that were each one PUT apart took 340 MB, and commits and searches were about as fast as with none.
 
 ## Upgrades
 The data records which word rules it was indexed by. If those aren't this build's, the server logs that it's indexing the documents again, and does so before it listens. Ids, text, the order of ties and `version` stay as they were. If it's killed meanwhile, the next start carries on. If memory or the disk runs out, it logs why and exits with a failure, and no document is lost.
@@ -149,6 +156,8 @@ A build from before the rules were recorded won't start on upgraded data, so cop
 
 **Tested:** matches, scores, order, excerpts and their `html` are compared with a slow model on generated documents. It draws scripts with and without spaces, line breaks and markup, quoted and unquoted phrases, and words and phrases that are longer than an excerpt. Commits are tried under simulated crashes, power failures, failed syncs and full disks, and PUT, SEARCH and PAGE are each interrupted. The scripts in test/ page through the built server while other clients rewrite it, send it the largest requests, try each kind of request with its memory full, and run a search into its time limit.
 
-The table of tokens is compared with a plain list on generated steps. Tokens are tried across restarts, changes of the clock and a failing disk, and by several connections at once. The scripts page by tokens while a writer works, keep 10,000, and fill the memory around a token before it's released or runs out. How much a commit will copy is an estimate, from measurements of the store.
+The table of tokens is compared with a plain list on generated steps. Tokens are tried across restarts, changes of the clock and a failing disk, and by several connections at once. The scripts page by tokens while a writer works, keep 10,000, and fill the memory around a token before it's released or runs out.
+
+How much memory a commit needs is an estimate, from measurements of the store, so all that's said above about memory is only tested. The scripts draw commits of every size from several writers at once, with eight shapes of document, under views and tokens. They check that everyone carries on, that a PUT works afterwards, and that a full server can be emptied. Others commit transactions that are at every limit at once.
 
 Upgrades are compared with a new server that's given the same commits, on generated data and on folders that the earlier build wrote. They're tried under the same faults as commits, and with too little memory. slow/upgrade.py, which the gate doesn't run, kills and finishes one of 100,000 documents.

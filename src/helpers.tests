@@ -14,11 +14,13 @@ pub fn put(id: Id, texts: [Str]) -> Edit {
 
 pub fn delete(id: Id) -> Edit { :delete(Frozen.of(id)) }
 
-pub fn apply(edit index: Index, edits: [Edit]) {
+pub fn batch_of(edits: [Edit]) -> Batch {
   var batch = Batch()
   for next in edits { batch.add(next) }
-  index.apply(batch)
+  batch
 }
+
+pub fn apply(edit index: Index, edits: [Edit]) { index.apply(batch_of(edits)) }
 
 pub fn index_of(edits: [Edit]) -> Index {
   var index = Index()

@@ -3,7 +3,7 @@ import server/saved_state
 import server/store
 import ./batch { Batch, Edit }
 import ./document { Analysis, Document, Id }
-import ./pages { Pages }
+import ./pages { Cost, Pages }
 import ./places { Place }
 import ./query { Phrase }
 import ./refusal { Refusal }
@@ -415,33 +415,106 @@ fn Index.remove(edit self, id: Id) -> Size {
   entry.length
 }
 
-// About how many bytes applying a batch would add, if an older view shared all of this index.
-pub fn Index.bytes_to_copy(self, edits: Batch) -> Size {
-  var pages = Pages()
-  places_bytes = 2 * @total_length / max(@postings.size(), 1)
-  for id in Set.of(edits.edits.map(it => it.id())) {
-    pages.change_row(:numbers, @numbers.all().before(id).count(), id.size)
-    number = @numbers.get(id) else continue
-    entry = @entries.get(number) else panic("a number belongs to a document")
-    entry_bytes = entry.document.bytes() + entry.keys.size
-    pages.change_row(:entries, @entries.all().before(number).count(), entry_bytes)
-    for key in entry.keys.split('\n') {
-      pages.change_row(:postings, @postings_before(key, number), key.size + places_bytes)
-    }
-  }
+// ## What a commit costs
 
+// A document has a row for its id, one for its entry, and one for each different word. A batch that
+// removes too many words is refused here, so that it's never taken for one that lacks memory.
+pub fn Index.cost_of(self, edits: Batch) -> Cost fails Refusal {
+  var cost = Cost(), removed_words = 0
   for next in edits.edits {
     :put(analysis) = next else continue
+    var key_bytes = 0
+    for key, _ in analysis.places_by_key { key_bytes += key.size + 1 }
+    bytes = bytes_in_rows(analysis.document, analysis.length, key_bytes)
+    cost.add(2 + analysis.places_by_key.size, bytes)
+  }
+
+  for number in @numbers_removed_by(edits) {
+    _ = @entries.read(number, entry => {
+      bytes = bytes_in_rows(entry.document, entry.length, entry.keys.size)
+      cost.remove(2 + entry.key_count(), bytes, key_bytes: entry.document.id.size + entry.keys.size)
+      removed_words += min(entry.length, batch.max_words)
+    })
+
+    if removed_words > batch.max_words { fail Refusal.too_large }
+  }
+
+  cost
+}
+
+fn Index.numbers_removed_by(self, edits: Batch) -> Set<Number> {
+  Set.of(edits.edits.filter_map(it => @numbers.get(it.id())))
+}
+
+// The id and the keys are each held twice, and a field and a place take more than their text.
+fn bytes_in_rows(document: Document, length: Size, key_bytes: Size) -> Size {
+  document.bytes() + document.id.size + 2 * key_bytes + 24 * document.fields.size + 16 * length
+}
+
+// Whether it's one DELETE, of a document that has at most twice the average number of postings.
+// There's always such a document, and the index couldn't be emptied by much smaller commits.
+pub fn Index.deletes_one_ordinary_document(self, edits: Batch) -> Bool {
+  [:delete(id)] = edits.edits else return false
+  number = @numbers.get(id) else return false
+  count =
+    @entries.read(number, entry => entry.key_count()) else panic("a number belongs to a document")
+  count <= 2 * @postings.size() / @document_count()
+}
+
+fn Entry.key_count(self) -> Size {
+  if @length > 0 { @keys.split('\n').count() } else { 0 }
+}
+
+// About how many bytes of this index's pages a batch would copy.
+pub fn Index.bytes_to_copy(self, edits: Batch) -> Size {
+  var copied = Pages()
+  for next in edits.edits {
+    change_row(edit copied, :numbers, @numbers, next.id(), (id, _) => id.size)
+    :put(analysis) = next else continue
     for key, _ in analysis.places_by_key {
-      pages.change_row(:postings, @postings_before(key, @next_number), key.size + places_bytes)
+      change_row(edit copied, :postings, @postings, (key, @next_number), posting_bytes)
     }
   }
 
-  pages.bytes
+  for number in @numbers_removed_by(edits) {
+    change_row(edit copied, :entries, @entries, number, entry_bytes)
+    keys = @entries.read(number, entry => entry.keys) else panic("a number belongs to a document")
+    for key in keys.split('\n') {
+      change_row(edit copied, :postings, @postings, (key, number), posting_bytes)
+    }
+  }
+
+  copied.bytes
 }
 
-fn Index.postings_before(self, key: Text, number: Number) -> Size {
-  @postings.all().before((key, number)).count()
+fn entry_bytes(_number: Number, entry: Entry) -> Size {
+  entry.document.bytes() + 2 * entry.document.fields.size + entry.keys.size
+}
+
+fn posting_bytes(key: (Text, Number), posting: Posting) -> Size {
+  key.0.size + 3 * posting.places.size
+}
+
+// It reads the rows that share the page, since they may be far larger than the one that changes.
+fn change_row<K: store.SavedKey, V: Copy + Owned>(
+  edit copied: Pages,
+  table: pages.Table,
+  rows: store.Table<K, V>,
+  key: K,
+  bytes_of: fn(K, V) -> Size,
+) {
+  copied.change_row(table, rows.all().before(key).count(), (before, after) => {
+    var bytes = 0
+    for row in rows.all().before(key).reversed().limit(before) {
+      bytes += pages.bytes_in_page(row.read(value => bytes_of(row.key(), value)))
+    }
+
+    for row in rows.all().from(key).limit(after) {
+      bytes += pages.bytes_in_page(row.read(value => bytes_of(row.key(), value)))
+    }
+
+    bytes
+  })
 }
 
 // ## Indexing again

@@ -1,4 +1,4 @@
-import ./helpers { apply, delete, fields_of, index_of, put }
+import ./helpers { apply, batch_of, delete, fields_of, index_of, put }
 import ./view { View }
 
 test "each word is indexed with its field and position" {
@@ -103,16 +103,55 @@ test "a document that has gained more words than a commit may remove can be dele
   expect index.total_length == 1
 }
 
+// ## What a commit costs
+
 test "a batch copies each page that it changes once, however many of its rows it changes" {
   index = index_of(List.filled_by(320, i => put("d{i.zero_pad(3)}", ["fox"])))
   one = bytes_to_delete(index, ["d000"])
   expect one > 0 and bytes_to_delete(index, []) == 0
-  expect bytes_to_delete(index, ["d000", "d001", "d000", "d031"]) == one
-  expect bytes_to_delete(index, ["d000", "d100", "d200"]) == 3 * one
+  expect bytes_to_delete(index, ["d000", "d001", "d000", "d027"]) == one
+
+  // These pages have the same branches.
+  page = bytes_to_delete(index, ["d000", "d100"]) - one
+  expect page > 0 and bytes_to_delete(index, ["d000", "d100", "d200"]) == one + 2 * page
+}
+
+test "a page is as large as the rows that are on it, and not as the one that changes" {
+  stub: Size = each(0, 13, 27)
+  index = index_of(List.filled_by(28, i => {
+    put("d{i}", [if i == stub { "" } else { ".".repeat(500) }])
+  }))
+
+  expect bytes_to_delete(index, ["d{stub}"]) > 27 * 500
+}
+
+test "a batch costs each document that it removes once, and nothing for an id that isn't there" {
+  index = index_of([put("a", ["red fox"])])
+  once = index.cost_of(batch_of([delete("a")]))
+  expect once.removed > 0 and once.added == 0
+  expect index.cost_of(batch_of([delete("a"), delete("b"), delete("a")])) == once
+}
+
+test "a batch that removes too many words is too large, whatever it would cost" {
+  var index = index_of([put("long", ["a ".repeat(250_000)])])
+  apply(edit index, [put("short", ["a"])])
+  expect index.cost_of(batch_of([delete("long")])).removed > 0
+  expect index.cost_of(batch_of([delete("long"), delete("short")])) fails :too_large
+}
+
+type FewWords = Int where 0 <= it <= 20
+
+test "any index has a document that's ordinary" (lengths: List<FewWords>) {
+  ids = List.filled_by(lengths.size, i => Id.of("d{i}") else panic("it's a short id"))
+  var index = Index()
+  for i, id in ids {
+    apply(edit index, [put(id, [List.filled_by(lengths[i], word => "{word}").join(" ")])])
+  }
+
+  expect ids.is_empty()
+    or ids.any(id => index.deletes_one_ordinary_document(batch_of([delete(id)])))
 }
 
 fn bytes_to_delete(index: Index, ids: [Id]) -> Size {
-  var edits = Batch()
-  for id in ids { edits.add(delete(id)) }
-  index.bytes_to_copy(edits)
+  index.bytes_to_copy(batch_of(ids.map(id => delete(id))))
 }

@@ -8,6 +8,8 @@ import tasks
 import server/listener
 import server/saved_state
 import ./index { database }
+import ./open_views { OpenViews, ViewCounts }
+import ./room { Ledger, Owed }
 import ./talk
 import ./tokens { Tokens, TokenTable }
 import ./upgrade
@@ -45,7 +47,9 @@ fn main() {
   with saved_state.Store = database.open_in(data, store_options) {
     database.upkeep().run(() => {
       upgrade.finish()
-      with Tokens = TokenTable() { run_listener(options.listen) }
+      with Tokens = TokenTable(), OpenViews = ViewCounts(), Owed = Ledger() {
+        run_listener(options.listen)
+      }
     })
   }
 }

@@ -2,40 +2,38 @@
 import cores
 import error
 import json { Json }
-import runtime
 import serving
 import tasks
-import server/config
 import server/rules
 import server/saved_state
 import ./batch { Batch, Edit }
 import ./document { Document, Id }
 import ./index { database, Index }
+import ./open_views { Hold }
 import ./protocol { Request }
 import ./query
 import ./ranking { PageSize }
 import ./refusal { Refusal }
+import ./room { within_memory }
 import ./tokens { Kept, Seconds, Token, Tokens }
 import ./view { Format, Search, View }
 
 const max_work_time = 30s
 
 // PUTs are refused once 70% of the memory is in use. Deleting makes room, so it goes on further,
-// and a small transaction may always do it.
+// and a small transaction may always get as far as its COMMIT.
 const max_memory_percent_for_deletes = 75
 const small_transaction_edits = 100
-
-// Below this, there's room for a commit to copy the whole index.
-const min_memory_percent_to_reserve = 40
 
 // A transaction is spoiled once a request has been refused during it. A client may send a whole
 // transaction without reading the replies, and its COMMIT mustn't save just the part that was good.
 type Transaction = not_begun | open(Batch) | spoiled
 
-pub type Session {
+pub unique type Session {
   transaction: Transaction = :not_begun,
   view: View? = none,
   search: Frozen<Search>? = none,
+  hold: Hold? = none,
 }
   // A search never outlives the view that it was made in.
   claim if @search is some(search) { @view is some(view) and search.is_of(view) }
@@ -53,15 +51,27 @@ pub fn Session.respond(edit self, line: [u8]) -> Text fails Refusal {
   // **Tokens.** Whatever a RESUME is refused for, the requests behind it see nothing.
   claim if fails and protocol.is_resume(line) { @view is none and @search is none }
 
-  @run(within_memory(() => Frozen.of(protocol.parse(line)))) catch refusal {
+  // Whatever view it leaves open is counted, so that commits can allow for it.
+  claim @hold?.version == @view.map(view => view.version())
+
+  reply = @run(within_memory(() => Frozen.of(protocol.parse(line)))) catch refusal {
     if @transaction is :open(_) { @transaction = :spoiled }
     if protocol.is_resume(line) {
       @search = none
       @view = none
     }
 
+    @count_view()
     fail refusal
   }
+
+  @count_view()
+  reply
+}
+
+fn Session.count_view(edit self) {
+  version = @view.map(view => view.version())
+  if @hold?.version != version { @hold = version.map(it => Hold(it)) }
 }
 
 // The edit that was added to an open transaction, if that's all that happened to it.
@@ -137,19 +147,6 @@ fn summary_of(index: Index) -> Summary {
 
 fn ok<T: Json>(body: T) -> Text { "OK {json.encode(body)}" }
 
-// When memory is short, a task that holds much of it is stopped, and a session that's stopped loses
-// its view. So whatever may be large is made in a task of its own, and then kept in a Frozen, which
-// counts as the server's memory and not the session's.
-fn within_memory<T: Copy + Owned>(work: concurrent fn() -> T fails Refusal) -> T fails Refusal {
-  tasks.isolated(work) catch tasks.StopReport(report) {
-    match report.reason {
-      :memory => fail Refusal.full
-      :cpu | :canceled | :shutdown => fail Refusal.interrupted
-      :panic => panic("a request panicked")
-    }
-  }
-}
-
 // Runs work that may be long or large, while other clients are served.
 fn compute<T: Copy + Owned>(work: pure fn() -> T uses nothing) -> Frozen<T> fails Refusal {
   within_memory(() => {
@@ -168,7 +165,7 @@ fn Session.begin(edit self) -> Text {
 
 // Splitting a document into words happens here, to keep the commit short.
 fn Session.put(edit self, document: Document) -> Text {
-  if not config.has_memory_for_growth() { fail Refusal.full }
+  if not room.is_enough_for_put() { fail Refusal.full }
   @stage(:put(compute(() => document.analyze())))
 }
 
@@ -209,7 +206,10 @@ fn save(batch: Batch) -> Summary fails Refusal {
     any Index.apply(_, applied) returned _ { identical(applied, batch) }
   }
 
-  _room = reserve_copies(batch)
+  room.take_turn(batch, () => write(batch))
+}
+
+fn write(batch: Batch) -> Summary fails Refusal {
   tasks.isolated(() => {
     database.change(rules.no_caller(), (index, _) => {
       index.apply(batch)
@@ -222,17 +222,6 @@ fn save(batch: Batch) -> Summary fails Refusal {
     if report.had_side_effect { fail Refusal.maybe_saved }
     fail if report.reason is :memory { Refusal.full } else { Refusal.not_saved }
   }
-}
-
-// A commit copies what it changes of a kept view, even to delete it, and can't be stopped partway.
-// If that took the last of the memory, no request could run, not even the RELEASE that would free
-// it.
-fn reserve_copies(batch: Batch) -> runtime.Reservation? fails Refusal {
-  if Tokens.is_empty() or not serving.lasts_past(min_memory_percent_to_reserve, 0) { return none }
-  bytes = within_memory(() => database.state().bytes_to_copy(batch))
-
-  // This allows up to 90% of the memory, so that deleting goes on for as long as it safely can.
-  runtime.reserve(bytes, is_lasting: false) else fail Refusal.full
 }
 
 fn refusal_for(failure: error.Error) -> Refusal {
@@ -312,7 +301,7 @@ fn Session.keep(self, seconds: Seconds) -> Text {
   }
 
   view = @view else fail Refusal.no_view
-  if not config.has_memory_for_growth() { fail Refusal.full }
+  if not room.is_enough_for_put() { fail Refusal.full }
 
   token = tokens.draw()
   Tokens.keep(token, Kept(view, @search), seconds, Clock.monotonic())

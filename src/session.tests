@@ -2,9 +2,14 @@
 // test/interrupted.py reaches the real limit.
 import runtime
 import system { FakeDisk }
+import ./open_views { OpenViews, ViewCounts }
+import ./room { Ledger, Owed }
 import ./tokens { TokenTable }
 
-with Fs, Disk, FileInfo, FileControl = FakeDisk.new(), Tokens = TokenTable()
+with Fs, Disk, FileInfo, FileControl = FakeDisk.new(),
+  Tokens = TokenTable(),
+  OpenViews = ViewCounts(),
+  Owed = Ledger()
 
 fn open_store() -> saved_state.OpenStore<Index> { database.open_in("data", saved_state.Options {}) }
 
@@ -77,7 +82,8 @@ test "a COMMIT that has no time saves nothing, and ends its transaction"
 
 test "when memory is short, a transaction may still delete 100 documents"
     with saved_state.Store = open_store() {
-  var session = stale_reader()
+  var session = Session()
+  expect session.ask(["BEGIN", cub, "COMMIT", "OPEN"]) == `OK {"version":1,"documents":1}`
   runtime.simulate_memory_shortage(true)
   expect session.ask(["BEGIN"]) == "OK"
   for _ in 0..100 { expect session.ask(["DELETE cub"]) == "OK" }
@@ -86,10 +92,39 @@ test "when memory is short, a transaction may still delete 100 documents"
     expect session.ask(["DELETE cub"]) == Refusal.full.reply()
     expect session.ask(["COMMIT"]) == Refusal.spoiled.reply()
   } else {
-    expect session.ask(["COMMIT"]) == `OK {"version":3,"documents":0}`
+    expect session.ask(["COMMIT"]) == `OK {"version":2,"documents":0}`
   }
 
-  expect session.ask(["GET fox"]) == `OK {"body":"red fox"}`
+  expect session.ask(["GET cub"]) == `OK {"body":"fox cub"}`
+}
+
+test "when memory is short, deleting is refused until no connection has an old view"
+    with saved_state.Store = open_store() {
+  var reader = stale_reader(), writer = Session()
+  runtime.simulate_memory_shortage(true)
+  expect writer.ask(["BEGIN", "DELETE cub", "COMMIT"]) == Refusal.full.reply()
+  expect reader.ask(["GET fox"]) == `OK {"body":"red fox"}`
+
+  if each(false, true) {
+    _ = take reader
+  } else {
+    _ = reader.ask([each("CLOSE", "OPEN", "RESUME nonsense")])
+  }
+
+  expect writer.ask(["BEGIN", "DELETE cub", "COMMIT"]) == `OK {"version":3,"documents":0}`
+}
+
+test "when memory is short, deleting is refused until an old token and its readers have ended"
+    with saved_state.Store = open_store() {
+  var reader = stale_reader(), other = Session(), writer = Session()
+  token = json.decode<Issued>(reader.ask(["KEEP 60"]).trim_prefix("OK ")).token
+  runtime.simulate_memory_shortage(true)
+  expect reader.ask(["CLOSE"]) == "OK"
+  expect writer.ask(["BEGIN", "DELETE cub", "COMMIT"]) == Refusal.full.reply()
+  expect other.ask(["RESUME {token}", "RELEASE {token}"]) == "OK"
+  expect writer.ask(["BEGIN", "DELETE cub", "COMMIT"]) == Refusal.full.reply()
+  expect other.ask(["CLOSE"]) == "OK"
+  expect writer.ask(["BEGIN", "DELETE cub", "COMMIT"]) == `OK {"version":3,"documents":0}`
 }
 
 test "when memory is short, KEEP is refused, and RESUME, KEPT and RELEASE go on"

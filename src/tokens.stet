@@ -50,11 +50,13 @@ spec fn TokenTable.preserves(self, earlier: TokenTable, token: Token, now: Monot
   }
 }
 
-pub shared port Tokens = TokenTable { is_empty, keep, resume, release, list, drop_ended }
+pub shared port Tokens = TokenTable { has_view_before, keep, resume, release, list, drop_ended }
 
 pub fn TokenTable.new() -> TokenTable { TokenTable {} }
 
-fn TokenTable.is_empty(self) -> Bool { @entries.is_empty() }
+fn TokenTable.has_view_before(self, version: Int) -> Bool {
+  @entries.any((_, entry) => entry.kept.view.version() < version)
+}
 
 // With 128 random bits, a token can't be guessed, and nothing has to be saved to avoid a repeat.
 pub fn draw() -> Token {

@@ -1,19 +1,13 @@
 #!/usr/bin/env python3
-"""Deletes scattered documents from a full server while a token holds them.
+"""Deletes scattered documents from a nearly full server while a token holds them.
 
 Each commit copies the parts of the index that it changes, and so takes memory. There still has to
 be enough left to list the token, resume it and release it.
 """
-import random
-
 from client import Client, Refused, server
+from library import rng, wordy
 
 SMALL = {"body": "small fox"}
-rng = random.Random(0)
-
-
-def wordy():
-    return {"body": " ".join(f"w{int(20_000 ** rng.random())}" for _ in range(100))}
 
 
 def try_commit(writer, documents):
@@ -27,7 +21,8 @@ def try_commit(writer, documents):
 with server(STET_MEMORY="96M"):
     writer, ids = Client(), []
     writer.commit({"small": SMALL})
-    while try_commit(writer, added := {f"d{len(ids) + i}": wordy() for i in range(100)}):
+    for _ in range(195):
+        writer.commit(added := {f"d{len(ids) + i}": wordy() for i in range(100)})
         ids += added
     for _ in range(5):
         writer.commit({ids.pop(): None for _ in range(100)})
