@@ -71,3 +71,5 @@ The code is as the last review found it, so its five bugs still stand.
 - **More look-alikes hide words.** The Kangxi radicals count as their characters, but those from U+2E80 to U+2EF3, which text from PDFs may also have, only separate words. So `長崎` doesn't find `⻑崎`, nor `青森` `⻘森`, and `日本` finds `日⻄本`. Also, `п'ять` doesn't find `пʼять` (U+02BC), `محمد` doesn't find it stretched with U+0640, and `install` doesn't find `1️⃣Install`. Folding these means indexing again.
 - **Only an ASCII hyphen excludes.** `fox –wolf`, with the dash that a word processor puts there, seeks `wolf` with no warning, and so do `－` and `−`. Curly quotes are allowed for that very reason. The alternative is to take these as `-` at a term's start.
 - **A line has a minute to arrive, which README.md's limits don't say.** A PUT of 1 MB at 12 KB/s was cut off with no reply, which ends the connection's view and transaction. The alternative is to time only the silences.
+
+The bugs of both these reviews have since been fixed. The owner has settled their questions, and README.md gives the rules.
