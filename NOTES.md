@@ -1,7 +1,7 @@
 # Notes
 
 ## Open questions
-None.
+- How much is "room to spare" in rule 19? A full server has to take commits of 100 DELETEs (rule 20), and the memory can't tell that from one that's nearly full. So with no old view, such commits aren't refused, and one can still use up the room of a server that's within a few percent of full.
 
 ## Rules that must always hold
 1. Paging through a search shows me every matching document once, and nothing else.

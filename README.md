@@ -28,7 +28,7 @@ head -n 8 <&3
 The last two replies are:
 
     OK {"total":2}
-    OK {"total":2,"hits":[{"id":"fox","score":1.936730158414095,"excerpt":{"field":"body","start":0,"end":31,"text":"The red fox hunts in deep snow.","highlights":[{"start":4,"end":7},{"start":8,"end":11},{"start":26,"end":30}]}}],"next":1}
+    OK {"total":2,"hits":[{"id":"fox","score":1.9367301584140941,"excerpt":{"field":"body","start":0,"end":31,"text":"The red fox hunts in deep snow.","highlights":[{"start":4,"end":7},{"start":8,"end":11},{"start":26,"end":30}]}}],"next":1}
 
 ## The protocol
 A request is one line of UTF-8, and so is its reply: `OK`, `OK` and some JSON, or `ERR code explanation`. src/refusal.stet lists the codes. You can send requests without waiting for their replies, but read those as they come: the server waits while the network's buffers are full of them, and closes the connection after a minute of that. A line that isn't a command, or is too long, closes the connection.
