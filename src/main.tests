@@ -7,6 +7,9 @@ import server/scenarios {
 }
 import ./old_build { Change }
 import ./refusal { Refusal }
+import ./scenes/client {
+  commit, fox, highlighted, keep, page, put, search, send, send_all, start_search, wolf,
+}
 import ./tokens { Listing }
 import ./view { Page }
 
@@ -16,45 +19,14 @@ fn with_server(scenario: fn()) {
   scenarios.run(main, settings: ["--listen", "127.0.0.1:8090"], scenario)
 }
 
-// Sends a request on the named connection, which stays open. Returns the reply, which is empty if
-// there wasn't one.
-fn send(connection: Str, request: Str) -> Text {
-  write_bytes(connection, "{request}\n", 10s).bytes().utf8_lossy().trim_end()
-}
-
-// Sends requests without waiting, and returns all of their replies.
-fn send_all(connection: Str, requests: List<Text>) -> Text {
-  reply = write_bytes_until(connection, "{requests.join("\n")}\n", 30s, arrived => {
-    arrived.bytes().count(byte => byte == '\n') == requests.size
+// The PUTs are the server's first commit, and the connection `reader` has a view of it.
+fn with_view_of(puts: List<Text>, scenario: fn()) {
+  with_server(() => {
+    _ = commit("writer", puts)
+    expect send("reader", "OPEN") == "OK \{\"version\":1,\"documents\":{puts.size}}"
+    scenario()
   })
-
-  reply.bytes().utf8_lossy().trim_end()
 }
-
-// Sends a whole transaction at once, and returns the reply to its COMMIT.
-fn commit(connection: Str, edits: List<Text>) -> Text {
-  request = "BEGIN\n{edits.map(line => "{line}\n").join("")}COMMIT\n"
-  reply = write_bytes_until(connection, request, 30s, arrived => {
-    arrived.bytes().count(byte => byte == '\n') == edits.size + 2
-  })
-
-  reply.bytes().utf8_lossy().lines().get(edits.size + 1) else ""
-}
-
-fn page(connection: Str, offset: Int, size: Int) -> Page {
-  json.decode<Page>(send(connection, "PAGE {offset} {size}").trim_prefix("OK "))
-}
-
-// Returns the ids on the first page of a search, in the connection's view.
-fn search(connection: Str, query: Str) -> List<Text> {
-  expect send(connection, "SEARCH {query}").starts_with("OK ")
-  page(connection, 0, 100).hits.map(hit => hit.id)
-}
-
-fn put(id: Str, body: Str) -> Text { "PUT {id} \{\"body\":{json.quote(body)}}" }
-
-const fox = `PUT fox {"body":"red fox"}`
-const wolf = `PUT wolf {"body":"grey wolf"}`
 
 // ## Transactions
 
@@ -303,15 +275,6 @@ test "documents tie whichever of their terms each amount comes from" {
 
 // ## Kept views
 
-// Returns the token, from a view that has the given version and number of documents.
-fn keep(connection: Str, seconds: Int, version: Int = 1, documents: Int = 4) -> Text {
-  reply = send(connection, "KEEP {seconds}")
-  token = reply.trim_prefix(`OK {"token":"`).first_bytes(32)
-  expect reply == "OK \{\"token\":\"{token}\",\"version\":{version},\"documents\":{documents}}"
-  expect token.chars.all(c => c is '0'..='9' | 'a'..='f')
-  token
-}
-
 // Returns each hit's id and score, as in `a 0.4904`.
 fn scored(connection: Str, offset: Int = 0, size: Int = 10) -> List<Text> {
   page(connection, offset, size).hits.map(hit => "{hit.id} {hit.score.to_fixed(4)}")
@@ -336,10 +299,10 @@ fn with_kept_snow(scenario: fn(Text, Text)) {
       put("d", "wolf"),
     ])
     _ = send("first", "OPEN")
-    view_token = keep("first", 600)
+    view_token = keep("first", 600, version: 1, documents: 4)
     _ = send("first", "SEARCH snow")
     expect scored("first", 0, 1) == ["a 0.4904"]
-    snow_token = keep("first", 600)
+    snow_token = keep("first", 600, version: 1, documents: 4)
     expect snow_token != view_token and scored("first") == snow_hits
     close("first")
 
@@ -374,7 +337,7 @@ test "connections that resume one token don't affect it, or each other" {
   with_kept_snow((_, snow) => {
     for name in ["a", "b"] { expect send(name, "RESUME {snow}") == resumed_snow }
     _ = send("a", "SEARCH fox")
-    fox_token = keep("a", 600)
+    fox_token = keep("a", 600, version: 1, documents: 4)
     expect send("a", "CLOSE") == "OK"
 
     expect scored("b") == snow_hits
@@ -388,7 +351,7 @@ test "connections that resume one token don't affect it, or each other" {
 test "a refused RESUME leaves no view or search for the requests behind it" {
   with_kept_snow((_, snow) => {
     _ = send("a", "RESUME {snow}")
-    released = keep("a", 600)
+    released = keep("a", 600, version: 1, documents: 4)
     _ = send("a", "RELEASE {released}")
     token = each(released, "nonsense", "", snow.upper_ascii(), "{snow} {snow}")
     expect send("a", "RESUME {token}\nPAGE 0 10\nGET a\nKEEP 5")
@@ -401,7 +364,7 @@ test "a refused RESUME leaves no view or search for the requests behind it" {
 test "a token lasts from its latest RESUME, whatever the date, and its reader keeps the view" {
   with_kept_snow((_, snow) => {
     _ = send("a", "RESUME {snow}")
-    token = keep("a", 3)
+    token = keep("a", 3, version: 1, documents: 4)
     move_clock(each(0s, 48h, -48h))
     for _ in 0..2 {
       wait(2s)
@@ -420,7 +383,7 @@ test "a token lasts from its latest RESUME, whatever the date, and its reader ke
 test "RELEASE ends just its token, and a connection that has the view keeps it" {
   with_kept_snow((_, snow) => {
     _ = send("a", "RESUME {snow}")
-    token = keep("a", 600)
+    token = keep("a", 600, version: 1, documents: 4)
     _ = send("a", "RESUME {token}")
     for it in [token[..], token[..], "nonsense", ""] { expect send("a", "RELEASE {it}") == "OK" }
 
@@ -439,7 +402,7 @@ test "connections that resume, keep and release at once each get the token's sea
       only: [],
       () => tasks.all(
         () => tasks.map_index(2, i => send_all("pool-{i}", ["RESUME {snow}", "PAGE 0 10"])),
-        () => keep("reader", 600),
+        () => keep("reader", 600, version: 1, documents: 4),
         () => send("operator", "RELEASE {snow}"),
         () => commit("writer", ["DELETE a"]),
       ),
@@ -454,11 +417,11 @@ test "connections that resume, keep and release at once each get the token's sea
 test "KEPT lists the lowest version first, and then the token that was kept earlier" {
   with_kept_snow((view, snow) => {
     _ = send("a", "RESUME {snow}\nSEARCH fox")
-    fox_token = keep("a", 600)
+    fox_token = keep("a", 600, version: 1, documents: 4)
     _ = send("a", "OPEN")
-    newest = keep("a", 600, version: 2)
+    newest = keep("a", 600, version: 2, documents: 4)
     _ = send("a", "RESUME {snow}")
-    again = keep("a", 600)
+    again = keep("a", 600, version: 1, documents: 4)
 
     Listing { total, tokens } = listing("operator")
     expect total == 5
@@ -487,7 +450,10 @@ test "a restart ends every token, and none is given again" {
     start([])
     expect send("a", "KEPT") == `OK {"total":0,"tokens":[]}`
     _ = send("a", "OPEN")
-    for _ in 0..4 { expect not [view, snow].has(keep("a", 600, version: 2)) }
+    for _ in 0..4 {
+      expect not [view, snow].has(keep("a", 600, version: 2, documents: 4))
+    }
+
     expect send("a", "RESUME {snow}") == Refusal.gone.reply()
   })
 }
@@ -509,19 +475,12 @@ test "a token outlasts a disk that fails" {
 
 const hare = "\n  Snow hides\r\n\tthe   hare.\n"
 
-// The connection `reader` has a view of these documents.
-fn with_html_documents(scenario: fn()) {
-  with_server(() => {
-    _ = commit("writer", [
-      put("fox", "The red fox hunts in deep snow."),
-      put("hare", hare),
-      put("city", "🦊 東京 Straße, 5\u{a0}km"),
-      put("long", "first{" one".repeat(60)} wolf{" two".repeat(60)} last."),
-    ])
-    expect send("reader", "OPEN") == `OK {"version":1,"documents":4}`
-    scenario()
-  })
-}
+const html_documents: List<Text> = [
+  put("fox", "The red fox hunts in deep snow."),
+  put("hare", hare),
+  put("city", "🦊 東京 Straße, 5\u{a0}km"),
+  put("long", "first{" one".repeat(60)} wolf{" two".repeat(60)} last."),
+]
 
 // Returns each hit's id, excerpt offsets and html, as in `a 0-3 <mark>fox</mark>`. It checks that
 // the page is otherwise the same as one that's asked for without html.
@@ -539,12 +498,12 @@ fn html_hits(connection: Str, offset: Int = 0, size: Int = 10) -> List<Text> {
 }
 
 fn search_html(connection: Str, query: Str) -> List<Text> {
-  expect send(connection, "SEARCH {query}").starts_with("OK ")
+  start_search(connection, query)
   html_hits(connection)
 }
 
 test "each highlight has its own mark" {
-  with_html_documents(() => {
+  with_view_of(html_documents, () => {
     expect search_html("reader", `hunts "red fox"`)
       == ["fox 0-31 The <mark>red</mark> <mark>fox</mark> <mark>hunts</mark> in deep snow."]
     expect search_html("reader", "東京 STRASSE km")
@@ -553,7 +512,7 @@ test "each highlight has its own mark" {
 }
 
 test "whitespace is tidied in html, and left alone in the text and offsets" {
-  with_html_documents(() => {
+  with_view_of(html_documents, () => {
     expect send("reader", "SEARCH snow hare") == `OK {"total":2}`
     first = send("reader", "PAGE 0 1 html")
     expect first.starts_with(`OK {"total":2,"hits":[{"id":"hare",`)
@@ -571,7 +530,7 @@ test "whitespace is tidied in html, and left alone in the text and offsets" {
 }
 
 test "html has an ellipsis at each end where the excerpt was cut short" {
-  with_html_documents(() => {
+  with_view_of(html_documents, () => {
     expect search_html("reader", "wolf")
       == ["long 150-346 …{" one".repeat(24)} <mark>wolf</mark>{" two".repeat(24)} …"]
     expect search_html("reader", "first") == ["long 0-197 <mark>first</mark>{" one".repeat(48)} …"]
@@ -589,7 +548,7 @@ test "html is of the excerpt's own field, and has none of the document's markup"
 }
 
 test "anything but html after a page's size is refused, even with no search" {
-  with_html_documents(() => {
+  with_view_of(html_documents, () => {
     before = search_html("reader", "last")
     for rest in ["0 10 HTML", "0 10 text", "0 10 html html", "0 html", "0 101 html"] {
       expect send("reader", "PAGE {rest}") == Refusal.bad_page.reply()
@@ -602,9 +561,9 @@ test "anything but html after a page's size is refused, even with no search" {
 }
 
 test "a resumed search has the html of its own view" {
-  with_html_documents(() => {
+  with_view_of(html_documents, () => {
     _ = send("reader", "SEARCH hare")
-    token = keep("reader", 600)
+    token = keep("reader", 600, version: 1, documents: 4)
     _ = commit("other", [put("hare", "A brown hare")])
     _ = send("other", "RESUME {token}")
     expect html_hits("other") == ["hare 0-28 Snow hides the <mark>hare</mark>."]
@@ -634,34 +593,18 @@ test "connections that page one token at once each get the format that they aske
 
 // ## Spellings
 
-// Returns each hit's id and highlights, as in `a 0-3 4-7`.
-fn highlighted(connection: Str, query: Str) -> List<Text> {
-  expect send(connection, "SEARCH {query}").starts_with("OK ")
-  page(connection, 0, 100).hits.map(hit => {
-    excerpt = hit.excerpt else panic("a hit has an excerpt")
-    "{hit.id} {excerpt.highlights.map(span => "{span.start}-{span.end}").join(" ")}"
-  })
-}
-
-// The connection `reader` has a view of these documents.
-fn with_odd_spellings(scenario: fn()) {
-  with_server(() => {
-    _ = commit("writer", [
-      put("a", "A hy\u{ad}phen here"),
-      put("g", "CO₂ levels"),
-      put("c", "Acme Co"),
-      put("k", "\u{2fa6}魚"),
-      put("v", "葛\u{e0100}飾"),
-      put("t", "İstanbul, Diyarbakır"),
-      put("f", "Zeta™ theory¹ holds, ab\u{200c}cd"),
-    ])
-    expect send("reader", "OPEN") == `OK {"version":1,"documents":7}`
-    scenario()
-  })
-}
+const odd_spellings: List<Text> = [
+  put("a", "A hy\u{ad}phen here"),
+  put("g", "CO₂ levels"),
+  put("c", "Acme Co"),
+  put("k", "\u{2fa6}魚"),
+  put("v", "葛\u{e0100}飾"),
+  put("t", "İstanbul, Diyarbakır"),
+  put("f", "Zeta™ theory¹ holds, ab\u{200c}cd"),
+]
 
 test "a soft hyphen or a variation selector doesn't hide its word" {
-  with_odd_spellings(() => {
+  with_view_of(odd_spellings, () => {
     expect highlighted("reader", "hyphen") == ["a 2-9"]
     expect highlighted("reader", "hy\u{ad}phen") == ["a 2-9"]
     expect highlighted("reader", `"a hyphen here"`) == ["a 0-1 2-9 10-14"]
@@ -672,7 +615,7 @@ test "a soft hyphen or a variation selector doesn't hide its word" {
 }
 
 test "a subscript counts as its digit" {
-  with_odd_spellings(() => {
+  with_view_of(odd_spellings, () => {
     expect highlighted("reader", each("CO2", "CO₂")) == ["g 0-3"]
     expect highlighted("reader", "co") == ["c 5-7"]
     expect search("reader", "CO₃").is_empty()
@@ -680,20 +623,20 @@ test "a subscript counts as its digit" {
 }
 
 test "a Kangxi radical counts as the character that it looks like" {
-  with_odd_spellings(() => {
+  with_view_of(odd_spellings, () => {
     expect highlighted("reader", each("金魚", "\u{2fa6}魚")) == ["k 0-1 1-2"]
   })
 }
 
 test "Turkish case is ignored" {
-  with_odd_spellings(() => {
+  with_view_of(odd_spellings, () => {
     expect highlighted("reader", "istanbul") == ["t 0-8"]
     expect highlighted("reader", "DİYARBAKIR") == ["t 10-20"]
   })
 }
 
 test "a superscript, a symbol or a zero-width non-joiner only separates words" {
-  with_odd_spellings(() => {
+  with_view_of(odd_spellings, () => {
     expect highlighted("reader", `"zeta theory holds"`) == ["f 0-4 6-12 14-19"]
     expect highlighted("reader", "cd") == ["f 24-26"]
     expect search("reader", "abcd").is_empty()
