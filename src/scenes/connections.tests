@@ -1,0 +1,40 @@
+// When a connection gets its replies, and when it's closed.
+import server/scenarios { set_disk_fault, wait, write_bytes, write_bytes_until }
+import ../main { with_server }
+import ../refusal { Refusal }
+import ./client { fox, send, wolf }
+
+with scenarios
+
+test "a line that isn't a command closes the connection, and the lines after it aren't run" {
+  with_server(() => {
+    reply = write_bytes("stranger", "HELLO\nBEGIN\n", 1s)
+    expect reply.bytes() == "{Refusal.unknown_command.reply()}\n"
+    expect reply.is_closed()
+  })
+}
+
+test "a commit is confirmed once it's saved, however long the next request takes" {
+  with_server(() => {
+    set_disk_fault(:slow(2s))
+    requests = "BEGIN\n{fox}\nCOMMIT\nBEGIN\n{wolf}\nCOMMIT\n"
+    replies =
+      write_bytes_until("writer", requests, 1m, arrived => { arrived.bytes().contains("version") })
+
+    expect replies.bytes().utf8_lossy().lines()
+      == ["OK", "OK", `OK {"version":1,"documents":1}`, "OK", "OK"]
+  })
+}
+
+test "a session lasts while it's used, and ends after half an hour of silence" {
+  with_server(() => {
+    _ = send("reader", "OPEN")
+    for _ in 0..3 {
+      wait(29m, jumps: 3)
+      expect send("reader", "SEARCH fox") == `OK {"total":0}`
+    }
+
+    wait(31m, jumps: 3)
+    expect write_bytes("reader", "", 1s).is_closed()
+  })
+}
