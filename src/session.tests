@@ -9,9 +9,8 @@ import ./tokens { TokenTable }
 with Fs, Disk, FileInfo, FileControl = FakeDisk.new(),
   Tokens = TokenTable(),
   OpenViews = ViewCounts(),
-  Owed = Ledger()
-
-fn open_store() -> saved_state.OpenStore<Index> { database.open_in("data", saved_state.Options {}) }
+  Owed = Ledger(),
+  saved_state.Store = database.open_in("data", saved_state.Options {})
 
 // Returns the reply to the last line.
 fn Session.ask(edit self, lines: [Str]) -> Text {
@@ -21,10 +20,6 @@ fn Session.ask(edit self, lines: [Str]) -> Text {
   }
 
   reply
-}
-
-fn Session.ask_with_no_time(edit self, line: Str) -> Text {
-  tasks.limit_waits(0s, () => @ask([line]))
 }
 
 const fox = `PUT fox {"body":"red fox"}`
@@ -38,29 +33,35 @@ fn stale_reader() -> Session {
   reader
 }
 
-test "an interrupted SEARCH ends the last search, and keeps the view"
-    with saved_state.Store = open_store() {
-  var reader = stale_reader()
-  before = reader.ask(["PAGE 0 10"])
-  expect before.contains(`"id":"fox"`)
+// ## With no time
 
+fn Session.ask_with_no_time(edit self, line: Str) -> Text {
+  tasks.limit_waits(0s, () => @ask([line]))
+}
+
+fn Session.page_with_fox(edit self) -> Text {
+  page = @ask(["PAGE 0 10"])
+  expect page.contains(`"id":"fox"`)
+  page
+}
+
+test "an interrupted SEARCH ends the last search, and keeps the view" {
+  var reader = stale_reader()
+  before = reader.page_with_fox()
   expect reader.ask_with_no_time("SEARCH red") == Refusal.interrupted.reply()
   expect reader.ask(["PAGE 0 10"]) == Refusal.no_search.reply()
   expect reader.ask(["GET fox"]) == `OK {"body":"red fox"}`
   expect reader.ask(["SEARCH fox", "PAGE 0 10"]) == before
 }
 
-test "an interrupted PAGE can be asked for again" with saved_state.Store = open_store() {
+test "an interrupted PAGE can be asked for again" {
   var reader = stale_reader()
-  before = reader.ask(["PAGE 0 10"])
-  expect before.contains(`"id":"fox"`)
-
+  before = reader.page_with_fox()
   expect reader.ask_with_no_time("PAGE 0 10") == Refusal.interrupted.reply()
   expect reader.ask(["PAGE 0 10"]) == before
 }
 
-test "any interrupted request spoils a transaction, but not the next one"
-    with saved_state.Store = open_store() {
+test "any interrupted request spoils a transaction, but not the next one" {
   var session = stale_reader()
   expect session.ask(["BEGIN", "DELETE cub"]) == "OK"
   expect session.ask_with_no_time(each(fox, "SEARCH fox", "PAGE 0 10"))
@@ -71,8 +72,7 @@ test "any interrupted request spoils a transaction, but not the next one"
   expect session.ask(["BEGIN", fox, "COMMIT"]) == `OK {"version":3,"documents":2}`
 }
 
-test "a COMMIT that has no time saves nothing, and ends its transaction"
-    with saved_state.Store = open_store() {
+test "a COMMIT that has no time saves nothing, and ends its transaction" {
   var session = Session()
   expect session.ask(["BEGIN", fox]) == "OK"
   expect session.ask_with_no_time("COMMIT") == Refusal.not_saved.reply()
@@ -80,8 +80,15 @@ test "a COMMIT that has no time saves nothing, and ends its transaction"
   expect session.ask(["BEGIN", cub, "COMMIT"]) == `OK {"version":1,"documents":1}`
 }
 
-test "when memory is short, a transaction may still delete 100 documents"
-    with saved_state.Store = open_store() {
+// ## With little memory
+
+fn Session.new_token(edit self) -> Token {
+  json.decode<Issued>(@ask(["KEEP 60"]).trim_prefix("OK ")).token
+}
+
+fn Session.delete_cub(edit self) -> Text { @ask(["BEGIN", "DELETE cub", "COMMIT"]) }
+
+test "when memory is short, a transaction may still delete 100 documents" {
   var session = Session()
   expect session.ask(["BEGIN", cub, "COMMIT", "OPEN"]) == `OK {"version":1,"documents":1}`
   runtime.simulate_memory_shortage(true)
@@ -98,11 +105,10 @@ test "when memory is short, a transaction may still delete 100 documents"
   expect session.ask(["GET cub"]) == `OK {"body":"fox cub"}`
 }
 
-test "when memory is short, deleting is refused until no connection has an old view"
-    with saved_state.Store = open_store() {
+test "when memory is short, deleting is refused until no connection has an old view" {
   var reader = stale_reader(), writer = Session()
   runtime.simulate_memory_shortage(true)
-  expect writer.ask(["BEGIN", "DELETE cub", "COMMIT"]) == Refusal.full.reply()
+  expect writer.delete_cub() == Refusal.full.reply()
   expect reader.ask(["GET fox"]) == `OK {"body":"red fox"}`
 
   if each(false, true) {
@@ -111,32 +117,30 @@ test "when memory is short, deleting is refused until no connection has an old v
     _ = reader.ask([each("CLOSE", "OPEN", "RESUME nonsense")])
   }
 
-  expect writer.ask(["BEGIN", "DELETE cub", "COMMIT"]) == `OK {"version":3,"documents":0}`
+  expect writer.delete_cub() == `OK {"version":3,"documents":0}`
 }
 
-test "when memory is short, deleting is refused until an old token and its readers have ended"
-    with saved_state.Store = open_store() {
+test "when memory is short, deleting is refused until an old token and its readers have ended" {
   var reader = stale_reader(), other = Session(), writer = Session()
-  token = json.decode<Issued>(reader.ask(["KEEP 60"]).trim_prefix("OK ")).token
+  token = reader.new_token()
   runtime.simulate_memory_shortage(true)
   expect reader.ask(["CLOSE"]) == "OK"
-  expect writer.ask(["BEGIN", "DELETE cub", "COMMIT"]) == Refusal.full.reply()
+  expect writer.delete_cub() == Refusal.full.reply()
   expect other.ask(["RESUME {token}", "RELEASE {token}"]) == "OK"
-  expect writer.ask(["BEGIN", "DELETE cub", "COMMIT"]) == Refusal.full.reply()
+  expect writer.delete_cub() == Refusal.full.reply()
   expect other.ask(["CLOSE"]) == "OK"
-  expect writer.ask(["BEGIN", "DELETE cub", "COMMIT"]) == `OK {"version":3,"documents":0}`
+  expect writer.delete_cub() == `OK {"version":3,"documents":0}`
 }
 
-test "when memory is short, KEEP is refused, and RESUME, KEPT and RELEASE go on"
-    with saved_state.Store = open_store() {
+test "when memory is short, KEEP is refused, and RESUME, KEPT and RELEASE go on" {
   var reader = stale_reader(), other = Session()
-  issued = json.decode<Issued>(reader.ask(["KEEP 60"]).trim_prefix("OK "))
+  token = reader.new_token()
   runtime.simulate_memory_shortage(true)
   expect other.ask(["KEEP 60"]) == Refusal.no_view.reply()
   expect reader.ask(["KEEP 60"]) == Refusal.full.reply()
-  expect other.ask(["RESUME {issued.token}"]) == `OK {"version":1,"documents":1,"total":1}`
+  expect other.ask(["RESUME {token}"]) == `OK {"version":1,"documents":1,"total":1}`
   expect other.ask(["PAGE 0 10"]) == reader.ask(["PAGE 0 10"])
-  expect other.ask(["KEPT"]).contains(issued.token)
-  expect other.ask(["RELEASE {issued.token}"]) == "OK"
-  expect other.ask(["RESUME {issued.token}"]) == Refusal.gone.reply()
+  expect other.ask(["KEPT"]).contains(token)
+  expect other.ask(["RELEASE {token}"]) == "OK"
+  expect other.ask(["RESUME {token}"]) == Refusal.gone.reply()
 }

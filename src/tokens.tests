@@ -53,16 +53,17 @@ test "KEPT has the first 100 tokens, whatever order their versions were kept in"
   expect listing.tokens.map(it => it.token) == expected.map(token)
 }
 
-// ## A plain model, from the ticket's words
+// ## A plain model
 
 type Small = Int where 1 <= it <= 3
-type Place = Int where 0 <= it <= 3
 
-// A Place picks one of the tokens that have been given, counting back from the latest.
+// Picks one of the tokens that have been given, counting back from the latest.
+type Age = Int where 0 <= it <= 3
+
 type Step =
   | keep(version: Small, seconds: Small)
-  | resume(Place)
-  | release(Place)
+  | resume(Age)
+  | release(Age)
   | pass(half_seconds: Small)
   | drop_ended
 

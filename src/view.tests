@@ -35,25 +35,25 @@ type Gap = space | emoji | long | joint | lines | markup
 type Quoting = straight | curly | bare
 type Name = a | b | c | d | e
 
-data Token { lexeme: Lexeme, is_fancy: Bool, gap: Gap }
+data ModelWord { lexeme: Lexeme, is_fancy: Bool, gap: Gap }
 data ModelField { text: Text = "", lexemes: List<Lexeme> = [], spans: List<Span> = [] }
 data ModelDocument { name: Name, fields: List<ModelField> }
 data ModelTerm { role: Role, phrase: List<Lexeme>, quoting: Quoting }
 
-fn field_of(tokens: [Token]) -> ModelField {
+fn field_of(written: [ModelWord]) -> ModelField {
   var field = ModelField {}
-  for at, token in tokens {
+  for at, word in written {
     start = field.text.char_count()
-    field.text.add(token.lexeme.spelled(token.is_fancy))
-    field.lexemes.push(token.lexeme)
+    field.text.add(word.lexeme.spelled(word.is_fancy))
+    field.lexemes.push(word.lexeme)
     field.spans.push(Span { start, end: field.text.char_count() })
-    field.text.add(match token.gap {
+    field.text.add(match word.gap {
       :space => " "
       :emoji => "🦊—"
       :long => ".".repeat(90)
       :lines => "\r\n\t \u{a0}\u{c}  \n"
       :markup => `</>&#"'`
-      :joint => joint(token.lexeme, tokens.get(at + 1)?.lexeme)
+      :joint => joint(word.lexeme, written.get(at + 1)?.lexeme)
     })
   }
 
@@ -291,12 +291,12 @@ fn check_search(view: View, documents: List<ModelDocument>, terms: [ModelTerm]) 
 type Vocabulary = [Lexeme; 3]
 type Pick = one | two | three
 
-data DrawnToken { pick: Pick, is_fancy: Bool, gap: Gap }
+data DrawnWord { pick: Pick, is_fancy: Bool, gap: Gap }
 data DrawnTerm { role: Role, first: Pick, second: Pick?, third: Pick?, quoting: Quoting }
-type Step = put(Name, List<List<DrawnToken>>) | delete(Name) | commit
+type Step = put(Name, List<List<DrawnWord>>) | delete(Name) | commit
 
-fn DrawnToken.token(self, vocabulary: Vocabulary) -> Token {
-  Token { lexeme: vocabulary[Int(@pick)], is_fancy: @is_fancy, gap: @gap }
+fn DrawnWord.word(self, vocabulary: Vocabulary) -> ModelWord {
+  ModelWord { lexeme: vocabulary[Int(@pick)], is_fancy: @is_fancy, gap: @gap }
 }
 
 fn DrawnTerm.term(self, vocabulary: Vocabulary) -> ModelTerm {
@@ -316,7 +316,7 @@ test "searches agree with the model" (steps: List<Step>, drawn_terms: List<Drawn
   for step in steps {
     match step {
       :put(name, drawn) => {
-        fields = drawn.map(tokens => field_of(tokens.map(it => it.token(vocabulary))))
+        fields = drawn.map(written => field_of(written.map(it => it.word(vocabulary))))
         document = ModelDocument { name, fields }
         edits.push(document.put())
         documents.retain(other => other.name != name)
@@ -348,7 +348,7 @@ fn optional(phrase: [Lexeme], quoting: Quoting = :straight) -> ModelTerm {
 
 // Lexemes and gaps that are listed more often are drawn more often.
 fn random_field(edit rng: random.Rng, size: Size, lexemes: [Lexeme], gaps: [Gap]) -> ModelField {
-  field_of(List.filled_by(size, _ => Token {
+  field_of(List.filled_by(size, _ => ModelWord {
     lexeme: lexemes[rng.below(lexemes.size)],
     is_fancy: rng.below(2) == 0,
     gap: gaps[rng.below(gaps.size)],
@@ -430,8 +430,8 @@ fn swapped(text: [Lexeme]) -> List<Lexeme> {
   })
 }
 
-fn spaced(text: [Lexeme]) -> List<Token> {
-  text.map(lexeme => Token { lexeme, is_fancy: false, gap: :space })
+fn spaced(text: [Lexeme]) -> List<ModelWord> {
+  text.map(lexeme => ModelWord { lexeme, is_fancy: false, gap: :space })
 }
 
 // A word counts for as much once in 1 word as 2 times in 3 or 3 times in 5, if the average is 3.
