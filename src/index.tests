@@ -125,6 +125,11 @@ test "a page is as large as the rows that are on it, and not as the one that cha
   expect bytes_to_delete(index, ["d{stub}"]) > 27 * 500
 }
 
+test "deleting a document with no words counts as copying a page of postings too" {
+  index = index_of([put("blank", ["..."]), put("fox", ["fox"])])
+  expect bytes_to_delete(index, ["blank"]) == bytes_to_delete(index, ["fox"])
+}
+
 test "a batch costs each document that it removes once, and nothing for an id that isn't there" {
   index = index_of([put("a", ["red fox"])])
   once = index.cost_of(batch_of([delete("a")]))

@@ -132,6 +132,20 @@ test "when memory is short, deleting is refused until an old token and its reade
   expect writer.delete_cub() == `OK {"version":3,"documents":0}`
 }
 
+// Both commits remove too many words. But `fox` is the transaction's own, and its words aren't
+// counted until there's room to apply it.
+test "when memory is short, a commit is too large only by the saved words that it removes" {
+  var writer = Session()
+  long = "PUT long \{\"body\":\"{"a ".repeat(250_000)}\"}"
+  expect writer.ask(["BEGIN", long, "COMMIT", "OPEN", "BEGIN", cub, "COMMIT"])
+    == `OK {"version":2,"documents":2}`
+
+  (id, refusal) = each(("cub", Refusal.too_large), ("fox", Refusal.full))
+  expect writer.ask(["BEGIN", fox, "DELETE long", "DELETE {id}"]) == "OK"
+  runtime.simulate_memory_shortage(true)
+  expect writer.ask(["COMMIT"]) == refusal.reply()
+}
+
 test "when memory is short, KEEP is refused, and RESUME, KEPT and RELEASE go on" {
   var reader = stale_reader(), other = Session()
   token = reader.new_token()

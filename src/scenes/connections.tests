@@ -26,6 +26,20 @@ test "a commit is confirmed once it's saved, however long the next request takes
   })
 }
 
+test "a line has a minute to arrive, even if parts of it keep coming" {
+  with_server(() => {
+    for name in ["in-time", "late"] { expect write_bytes(name, "OP", 1ms).bytes().is_empty() }
+    wait(30s)
+    expect not write_bytes("late", "E", 1ms).is_closed()
+    wait(20s)
+    expect send("in-time", "EN") == `OK {"version":0,"documents":0}`
+
+    wait(19s)
+    reply = write_bytes("late", "", 1ms)
+    expect reply.is_closed() and reply.bytes().is_empty()
+  })
+}
+
 test "a session lasts while it's used, and ends after half an hour of silence" {
   with_server(() => {
     _ = send("reader", "OPEN")

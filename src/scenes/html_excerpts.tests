@@ -4,7 +4,7 @@ import server/scenarios
 import ../main { with_server, with_view_of }
 import ../refusal { Refusal }
 import ../view { Page }
-import ./client { commit, keep, put, send, start_search }
+import ./client { commit, keep, page, put, send, start_search }
 
 with scenarios
 
@@ -70,6 +70,22 @@ test "html has an ellipsis at each end where the excerpt was cut short" {
       == ["long 150-346 …{" one".repeat(24)} <mark>wolf</mark>{" two".repeat(24)} …"]
     expect search_html("reader", "first") == ["long 0-197 <mark>first</mark>{" one".repeat(48)} …"]
     expect search_html("reader", "last") == ["long 299-496 …{" two".repeat(48)} <mark>last</mark>."]
+  })
+}
+
+test "an excerpt may be cut at an apostrophe" {
+  ones = " one".repeat(47)
+  with_view_of([put("a", "kiwi{ones} you can't take it")], () => {
+    expect search_html("reader", "kiwi") == ["a 0-200 <mark>kiwi</mark>{ones} you can …"]
+  })
+}
+
+test "only html is escaped, and it keeps a character that changes the direction of text" {
+  with_view_of(["PUT <b> \{\"<i>\":\"owl \u{202e}<x>\"}"], () => {
+    start_search("reader", "owl")
+    expect html_hits("reader", 0, 1) == ["<b> 0-8 <mark>owl</mark> \u{202e}&lt;x&gt;"]
+    excerpt = page("reader", 0, 1).hits[0].excerpt else panic("a hit has an excerpt")
+    expect excerpt.field == "<i>" and excerpt.text == "owl \u{202e}<x>"
   })
 }
 

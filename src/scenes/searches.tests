@@ -1,7 +1,7 @@
 // A search's pages, scores and excerpts come from its view.
 import tasks
 import server/scenarios
-import ../main { with_server }
+import ../main { with_server, with_view_of }
 import ../refusal { Refusal }
 import ./client { commit, fox, page, put, search, send }
 
@@ -68,5 +68,13 @@ test "a search ends with its view, or when another is refused" {
     _ = send("a", "OPEN\nSEARCH fox")
     _ = send("a", each("OPEN", "CLOSE", "SEARCH -fox"))
     expect send("a", "PAGE 0 10") == Refusal.no_search.reply()
+  })
+}
+
+test "a hyphen excludes even straight after a closing quote, and an en dash doesn't" {
+  documents = [put("party", "A Star Wars-themed party"), put("film", "Star Wars is a film")]
+  with_view_of(documents, () => {
+    expect search("reader", `"Star Wars"-themed`) == ["film"]
+    expect search("reader", "\"Star Wars\" \u{2013}themed") == ["party", "film"]
   })
 }

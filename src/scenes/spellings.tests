@@ -54,3 +54,10 @@ test "a superscript, a symbol or a zero-width non-joiner only separates words" {
     expect search("reader", "abcd").is_empty()
   })
 }
+
+test "a superscript letter is part of its word" {
+  with_view_of([put("a", "Aspirin\u{1d43} helps")], () => {
+    expect search("reader", "aspirin").is_empty()
+    expect highlighted("reader", "aspirina") == ["a 0-8"]
+  })
+}

@@ -40,6 +40,17 @@ test "an edit needs a transaction" {
   })
 }
 
+test "a document that a transaction puts and then deletes counts toward the words that it removes" {
+  with_server(() => {
+    _ = commit("a", [put("a", "a ".repeat(200_000))])
+    expect commit("a", ["DELETE a", put("b", "b ".repeat(50_001)), "DELETE b"])
+      == Refusal.too_large.reply()
+    expect send("a", "OPEN") == `OK {"version":1,"documents":1}`
+    expect commit("a", ["DELETE a", put("b", "b ".repeat(50_000)), "DELETE b"])
+      == `OK {"version":2,"documents":0}`
+  })
+}
+
 test "a commit on a full disk is refused, and works once there's room" {
   with_server(() => {
     set_disk_fault(:full)
