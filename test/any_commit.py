@@ -11,8 +11,9 @@ For a longer run, give it some seeds.
 import sys
 from concurrent.futures import ThreadPoolExecutor
 
-from client import Client
-from library import SHAPES, Reader, keep, library, rng
+from client import Client, Reader, keep_latest_view
+from shapes import SHAPES, rng
+from writer import writing_to_new_server
 
 
 def number_of(id):
@@ -42,22 +43,22 @@ def draw_commit(make, ids):
 def check(shape, holder, spare):
     print(f"{shape}, held by {holder}, with {spare:.0%} to spare", file=sys.stderr)
     make, size, id_size = SHAPES[shape]
-    with library("48M", id_size) as books, ThreadPoolExecutor(3) as pool:
-        assert books.put([{"body": "needle"}])
-        books.fill(make, size=size)
-        for _ in range(int(spare * len(books.ids)) // size):
-            assert books.delete(size)
-        assert not spare or books.takes_small_put()
+    with writing_to_new_server("48M", id_size) as writer, ThreadPoolExecutor(3) as pool:
+        assert writer.put([{"body": "needle"}])
+        writer.fill(make, size=size)
+        for _ in range(int(spare * len(writer.ids)) // size):
+            assert writer.delete(size)
+        assert not spare or writer.takes_small_put()
 
-        idle, writers = Client(), [Client() for _ in range(3)]
+        idle, clients = Client(), [Client() for _ in range(3)]
         reader = Reader("needle") if holder == "view" else None
-        token = keep() if holder == "token" else None
+        token = keep_latest_view() if holder == "token" else None
         for _ in range(15):
-            commits = [draw_commit(make, books.ids) for _ in range(rng.choice([1, 1, 3]))]
-            for documents, is_saved in zip(commits, pool.map(Client.try_commit, writers, commits)):
-                books.version += is_saved
-                books.ids += [id for id, fields in documents.items() if fields or not is_saved]
-            books.ids.sort(key=number_of)
+            commits = [draw_commit(make, writer.ids) for _ in range(rng.choice([1, 1, 3]))]
+            for documents, is_saved in zip(commits, pool.map(Client.try_commit, clients, commits)):
+                writer.version += is_saved
+                writer.ids += [id for id, fields in documents.items() if fields or not is_saved]
+            writer.ids.sort(key=number_of)
             assert idle.ask("KEPT")["total"] == (holder == "token")
             if reader:
                 reader.check()
@@ -66,8 +67,8 @@ def check(shape, holder, spare):
             idle.ask(f"RELEASE {token}")
         if reader:
             reader.ask("CLOSE")
-        books.check(idle)
-        assert not spare or books.takes_small_put(), "writers are locked out"
+        writer.check(idle)
+        assert not spare or writer.takes_small_put(), "writers are locked out"
 
 
 for seed in sys.argv[1:] or ["0"]:

@@ -3,6 +3,7 @@ import contextlib
 import json
 import os
 import pathlib
+import shutil
 import socket
 import subprocess
 import sys
@@ -69,9 +70,45 @@ class Client:
         assert len(hits) == total
         return hits
 
+    def keep(self, seconds=600):
+        """Returns the token."""
+        return self.ask(f"KEEP {seconds}")["token"]
+
+
+class Reader(Client):
+    """Opens a view and searches it. `check` makes sure that its first page is still the same."""
+
+    def __init__(self, query="w5000"):
+        super().__init__()
+        self.ask("OPEN")
+        self.ask(f"SEARCH {query}")
+        self.page = self.ask("PAGE 0 10")
+        assert self.page["hits"]
+
+    def check(self):
+        assert self.ask("PAGE 0 10") == self.page
+
+
+def keep_latest_view():
+    """Returns a token, which is all that holds the view."""
+    client = Client()
+    client.ask("OPEN")
+    token = client.keep()
+    client.ask("CLOSE")
+    return token
+
 
 def put(id, fields):
     return f"PUT {id} {json.dumps(fields, ensure_ascii=False, separators=(',', ':'))}"
+
+
+def until_full(try_adding, after_each=lambda: None):
+    """Calls `try_adding` until it returns False. Returns how many times it had room."""
+    for count in range(1_000):
+        if not try_adding():
+            return count
+        after_each()
+    raise AssertionError("the memory never filled")
 
 
 class Process(subprocess.Popen):
@@ -103,3 +140,13 @@ def server(**settings):
     with launched(**settings) as process:
         assert process.stdout.readline().startswith(b"listening"), "the server didn't start"
         yield process
+
+
+def remove_data():
+    shutil.rmtree("data", ignore_errors=True)
+
+
+def new_server(**settings):
+    """Like server, but it starts with no data."""
+    remove_data()
+    return server(**settings)

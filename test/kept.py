@@ -1,10 +1,9 @@
 #!/usr/bin/env python3
 """Pages by tokens on new connections while a writer works, and keeps as many tokens as it may."""
 import random
-import shutil
 from concurrent.futures import ThreadPoolExecutor
 
-from client import Client, server
+from client import Client, new_server
 
 DOCUMENTS = 2_000
 
@@ -18,7 +17,7 @@ def read_five_pages():
     first.ask("OPEN")
     first.ask("SEARCH snow")
     expected = first.ask("PAGE 0 50")["hits"]
-    token = first.ask("KEEP 600")["token"]
+    token = first.keep()
     first.close()
 
     hits = []
@@ -46,7 +45,7 @@ def pooled_readers():
 def most_tokens():
     client = Client()
     client.ask("OPEN")
-    tokens = [client.ask("KEEP 86400")["token"] for _ in range(10_000)]
+    tokens = [client.keep(86_400) for _ in range(10_000)]
     assert len(set(tokens)) == 10_000
     assert client.refusal("KEEP 86400") == "full"
 
@@ -56,7 +55,7 @@ def most_tokens():
     client.ask(f"RESUME {tokens[0]}")
 
     client.ask(f"RELEASE {tokens[5_000]}")
-    client.ask("KEEP 86400")
+    client.keep(86_400)
     assert client.refusal("KEEP 86400") == "full"
 
 
@@ -69,6 +68,5 @@ def longest_lines():
 
 
 for scenario in [pooled_readers, most_tokens, longest_lines]:
-    with server():
+    with new_server():
         scenario()
-    shutil.rmtree("data")

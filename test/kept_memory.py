@@ -1,47 +1,34 @@
 #!/usr/bin/env python3
 """Fills the server's memory while a token holds deleted documents, and then ends the token."""
-import itertools
-import shutil
 import time
 
-from client import Client, Refused, server
+from client import Client
+from shapes import SMALL, bulky
+from writer import writing_to_new_server
 
-SMALL = {"body": "small fox"}
-BATCHES = 120
-
-
-def batch(name):
-    return {f"{name}-{i}": {"body": "hay" + "." * 50_000} for i in range(10)}
+DOCUMENTS = 1_200
 
 
-def fill(writer, prefix, after_commit=lambda: None):
-    """Commits until even a small PUT is refused. Returns how many batches were saved."""
-
-    def count_until_full(documents_for):
-        for count in itertools.count():
-            try:
-                writer.commit(documents_for(f"{prefix}{count}"))
-            except Refused as refused:
-                assert refused.args == ("full",)
-                writer.refusal("ABORT")
-                return count
-            after_commit()
-
-    batches = count_until_full(batch)
-    count_until_full(lambda id: {f"{id}-medium": {"body": "." * 10_000}})
-    count_until_full(lambda id: {f"{id}-small": SMALL})
-    return batches
+def hay(number):
+    return bulky("hay")
 
 
-def check(seconds, end):
-    writer, keeper = Client(), Client()
-    writer.commit({"small": SMALL})
-    for i in range(BATCHES):
-        writer.commit(batch(f"old{i}"))
+def fill_to_the_brim(writer, after_commit=lambda: None):
+    """Commits until even a small PUT is refused. Returns how many bulky documents were saved."""
+    count = writer.fill(hay, 10, after_commit)
+    writer.fill(lambda number: {"body": "." * 10_000}, 1, after_commit)
+    writer.fill(lambda number: SMALL, 1, after_commit)
+    return count
 
+
+def check(writer, seconds, end):
+    assert writer.put([SMALL])
+    writer.load(DOCUMENTS, hay, size=10)
+
+    keeper = Client()
     keeper.ask("OPEN")
     hits = keeper.hits("fox")
-    token = keeper.ask(f"KEEP {seconds}")["token"]
+    token = keeper.keep(seconds)
     keeper.close()
 
     reader = Client()
@@ -50,27 +37,27 @@ def check(seconds, end):
         reader.ask(f"RESUME {token}")
         reader.ask("CLOSE")
 
-    writer.commit({"small": None})
-    for i in range(BATCHES):
-        writer.commit(dict.fromkeys(batch(f"old{i}")))
+    writer.ids.reverse()
+    assert writer.delete(1)
+    while writer.ids:
+        assert writer.delete(10)
         renew()
-    assert fill(writer, "new", renew) < BATCHES / 2, "the token holds the deleted documents"
+    assert fill_to_the_brim(writer, renew) < DOCUMENTS / 2, "the token holds the deleted documents"
 
     assert [it["token"] for it in reader.ask("KEPT")["tokens"]] == [token]
     assert reader.ask(f"RESUME {token}")["total"] == 1
-    assert reader.ask("GET small") == SMALL and reader.ask("PAGE 0 10")["hits"] == hits
+    assert reader.ask("GET d0") == SMALL and reader.ask("PAGE 0 10")["hits"] == hits
     assert reader.refusal("KEEP 60") == "full"
     reader.ask("CLOSE")
 
     end(reader, token)
     time.sleep(5)
-    count = fill(writer, "later")
-    assert count >= 0.9 * BATCHES, f"only {count} of {BATCHES} batches fit again"
+    count = fill_to_the_brim(writer)
+    assert count >= 0.9 * DOCUMENTS, f"only {count} of {DOCUMENTS} documents fit again"
 
 
-with server(STET_MEMORY="128M"):
-    check(600, lambda reader, token: reader.ask(f"RELEASE {token}"))
+with writing_to_new_server("128M") as writer:
+    check(writer, 600, lambda reader, token: reader.ask(f"RELEASE {token}"))
 
-shutil.rmtree("data")
-with server(STET_MEMORY="128M"):
-    check(10, lambda reader, token: time.sleep(10))
+with writing_to_new_server("128M") as writer:
+    check(writer, 10, lambda reader, token: time.sleep(10))

@@ -1,43 +1,44 @@
 #!/usr/bin/env python3
 """Deletes many scattered documents at once from a full server, while others are connected."""
-from client import Client
-from library import Reader, keep, library
+from client import Client, Reader, keep_latest_view
+from shapes import page_or_stub
+from writer import writing_to_new_server
 
 
 def with_idle_connection():
-    with library("96M") as books:
-        books.fill()
+    with writing_to_new_server("96M") as writer:
+        writer.fill()
         idle = Client()
-        books.shuffle()
-        books.delete(1_000)
-        books.check(idle)
-        books.check()
+        writer.shuffle()
+        writer.delete(1_000)
+        writer.check(idle)
+        writer.check()
 
-        while books.ids:
-            assert books.delete(100), f"{len(books.ids)} documents are left"
-        assert books.takes_small_put()
+        while writer.ids:
+            assert writer.delete(100), f"{len(writer.ids)} documents are left"
+        assert writer.takes_small_put()
 
 
 def with_reader():
-    with library("96M") as books:
-        books.fill()
+    with writing_to_new_server("96M") as writer:
+        writer.fill()
         reader = Reader()
-        books.shuffle()
-        books.delete(1_000)
+        writer.shuffle()
+        writer.delete(1_000)
         reader.check()
 
 
 def stubs_under_token():
     """The documents are tiny, but those that are stored beside them aren't."""
-    with library("96M") as books:
-        books.fill(lambda number: {"body": "page" + "." * 700 if number % 20 else "stub"})
-        for _ in range(len(books.ids) // 1_000):
-            assert books.delete(100)
+    with writing_to_new_server("96M") as writer:
+        writer.fill(page_or_stub)
+        for _ in range(len(writer.ids) // 1_000):
+            assert writer.delete(100)
 
-        token = keep()
-        stubs = books.ids[::20]
-        books.ids.sort(key=set(stubs).__contains__)
-        books.delete(len(stubs))
+        token = keep_latest_view()
+        stubs = writer.ids[::20]
+        writer.ids.sort(key=set(stubs).__contains__)
+        writer.delete(len(stubs))
 
         operator = Client()
         assert operator.ask("KEPT")["total"] == 1

@@ -3,9 +3,7 @@
 
 Whatever they're made of, they have to be saved, and to be there after a restart.
 """
-import shutil
-
-from client import Client, server
+from client import Client, new_server, server
 
 MAX_BYTES, MAX_WORDS = 16 << 20, 250_000
 
@@ -29,7 +27,7 @@ def transaction(word, count, id_size, first_word):
 
 
 def check(word, count, id_size):
-    with server():
+    with new_server():
         client = Client()
         for first_word in [0, MAX_WORDS]:
             documents = transaction(word, count, id_size, first_word)
@@ -41,7 +39,6 @@ def check(word, count, id_size):
         assert [hit["id"] for hit in client.hits(word(2 * MAX_WORDS - 1))] == [last_id]
         assert client.hits(word(MAX_WORDS - 1)) == []
         assert client.ask(f"GET {last_id}") == documents[last_id]
-    shutil.rmtree("data")
 
 
 for word in WORD_KINDS.values():

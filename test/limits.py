@@ -2,10 +2,11 @@
 """Sends the largest requests that the limits allow, and then fills the server's memory."""
 import hashlib
 import itertools
-import shutil
 import string
 
-from client import Client, Refused, put, server
+from client import Client, new_server, put
+from shapes import bulky
+from writer import Writer
 
 MAX_LINE = 1 << 20
 letters = itertools.product(string.ascii_lowercase, repeat=4)
@@ -86,42 +87,29 @@ def largest_page():
     assert len(plain) == 100 and with_html == plain
 
 
-def fill_memory(writer, body):
-    """Returns how many batches of ten documents were saved."""
-    try:
-        for count in range(1_000):
-            writer.commit({f"d{count}-{i}": {"body": body} for i in range(10)})
-        raise AssertionError("the memory never filled")
-    except Refused as refused:
-        assert refused.args == ("full",)
-    return count
-
-
 def full_memory():
-    reader, writer = Client(), Client()
-    writer.commit({"first": {"body": "needle"}})
+    reader, writer = Client(), Writer()
+    assert writer.put([{"body": "needle"}])
     reader.ask("OPEN")
     expected = reader.hits("needle")
 
-    body = "needle" + "." * 50_000
-    count = fill_memory(writer, body)
+    count = writer.fill(lambda number: bulky("needle"), size=10)
 
     # Reading and deleting still work, and deleting makes room.
     assert reader.hits("needle") == expected
-    writer = Client()
-    assert writer.ask("OPEN")["documents"] == len(writer.hits("needle")) == 1 + 10 * count
-    writer.ask("CLOSE")
-    for batch in range(count):
-        writer.commit({f"d{batch}-{i}": None for i in range(10)})
-    assert writer.commit({"last": {"body": body}})["documents"] == 2
+    other = Client()
+    assert other.ask("OPEN")["documents"] == len(other.hits("needle")) == 1 + count
+    other.ask("CLOSE")
+    for _ in range(count // 10):
+        assert writer.delete(10)
+    assert other.commit({"last": bulky("needle")})["documents"] == 2
 
 
 def search_that_does_not_fit():
-    reader, writer = Client(), Client()
-    writer.commit({"first": {"body": "needle"}})
-    for batch in range(10):
-        writer.commit({f"hay{batch}-{i}": {"body": "hay"} for i in range(10_000)})
-    fill_memory(writer, "." * 50_000)
+    reader, writer = Client(), Writer()
+    assert writer.put([{"body": "needle"}])
+    writer.load(100_000, lambda number: {"body": "hay"}, size=10_000)
+    writer.fill(lambda number: bulky(""), size=10)
 
     reader.ask("OPEN")
     expected = reader.hits("needle")
@@ -129,16 +117,14 @@ def search_that_does_not_fit():
     assert reader.hits("needle") == expected
 
 
-with server():
+with new_server():
     largest_transactions()
     longest_lines()
 
 for scenario in [replaced_sums, largest_page]:
-    shutil.rmtree("data")
-    with server():
+    with new_server():
         scenario()
 
 for scenario in [longest_phrase, full_memory, search_that_does_not_fit]:
-    shutil.rmtree("data")
-    with server(STET_MEMORY="128M"):
+    with new_server(STET_MEMORY="128M"):
         scenario()

@@ -5,57 +5,23 @@ A request gets the answer that it would with room to spare, or else ERR full. Ei
 keeps its view, and a refused commit saves nothing.
 """
 import itertools
-import shutil
 import string
 
-from client import Client, Refused, put, server
+from client import Client, Refused, new_server, put, until_full
+from shapes import SMALL, bulky
+from writer import Writer
 
 WORDS = ["".join(word) for word in itertools.product(string.ascii_lowercase, repeat=4)]
 
 # The smallest of each kind has to work however full the memory is.
 DOCUMENTS = {
-    "small": {"body": "small fox"},
+    "small": SMALL,
     "medium": {"body": "medium " + " ".join(WORDS[:20_000])},
     "long": {"body": "long " + " ".join(WORDS[:150_000])},
     "dense": {"body": "dense " + "a " * 249_000},
     "sparse": {"body": "sparse" + "." * 1_000_000},
     "wide": {"title": "wide", **{word: "" for word in WORDS[:90_000]}},
 }
-
-
-def fill_with_documents():
-    writer = Client()
-    for count in itertools.count():
-        yield writer.commit({f"d{count}-{i}": {"body": "." * 50_000} for i in range(10)})
-
-
-def fill_with_puts():
-    while True:
-        writer = Client()
-        writer.ask("BEGIN")
-        writer.ask(put("pending", DOCUMENTS["medium"]))
-        yield writer
-
-
-def fill_with_deletes():
-    while True:
-        writer = Client()
-        writer.ask("BEGIN")
-        for i in range(10_000):
-            writer.ask(f"DELETE {i:01024}")
-        yield writer
-
-
-def run_out(filler):
-    """Returns what the filler made before it was refused, which has to be kept."""
-    kept = []
-    try:
-        for made in itertools.islice(filler(), 1_000):
-            kept.append(made)
-        raise AssertionError("the memory never filled")
-    except Refused as refused:
-        assert refused.args == ("full",)
-    return kept
 
 
 def or_full(action):
@@ -66,6 +32,30 @@ def or_full(action):
         return "full"
 
 
+def fill_with_documents():
+    Writer().fill(lambda number: bulky(""), size=10)
+
+
+def fill_with_transactions(edits):
+    """Returns their connections, which hold the memory for as long as they're kept."""
+    clients = []
+
+    def begin_another():
+        clients.append(Client())
+        return or_full(lambda: [clients[-1].ask(line) for line in ["BEGIN", *edits]]) != "full"
+
+    until_full(begin_another)
+    return clients
+
+
+def fill_with_puts():
+    return fill_with_transactions([put("pending", DOCUMENTS["medium"])])
+
+
+def fill_with_deletes():
+    return fill_with_transactions([f"DELETE {i:01024}" for i in range(10_000)])
+
+
 def check(filler):
     client = Client()
     for id, fields in DOCUMENTS.items():
@@ -73,7 +63,7 @@ def check(filler):
     client.ask("OPEN")
     hits = {query: client.hits(query) for query in [*DOCUMENTS, '"a a a"']}
     html_hits = {query: client.hits(query, html=True) for query in hits}
-    kept = run_out(filler)
+    kept = filler()
 
     for query, expected in hits.items():
         assert or_full(lambda: client.hits(query)) in (expected, "full")
@@ -98,6 +88,5 @@ def check(filler):
 
 
 for filler in [fill_with_documents, fill_with_puts, fill_with_deletes]:
-    with server(STET_MEMORY="192M"):
+    with new_server(STET_MEMORY="192M"):
         check(filler)
-    shutil.rmtree("data")

@@ -1,14 +1,14 @@
 #!/usr/bin/env python3
 """Deletes documents from a server that has room and no view, and then puts another."""
-from library import library
+from writer import writing_to_new_server
 
-with library("256M") as books:
-    books.fill(count=50_000)
-    books.shuffle()
-    books.delete(2_000)
-    assert books.takes_small_put()
+with writing_to_new_server("256M") as writer:
+    writer.load(50_000)
+    writer.shuffle()
+    writer.delete(2_000)
+    assert writer.takes_small_put()
 
-    books.shuffle()
+    writer.shuffle()
     for _ in range(20):
-        assert books.delete(100)
-    assert books.takes_small_put()
+        assert writer.delete(100)
+    assert writer.takes_small_put()

@@ -2,36 +2,37 @@
 """Deletes a few documents at a time while a view holds them, until that's refused."""
 import time
 
-from client import Client
-from library import Reader, keep, library
+from client import Client, Reader, keep_latest_view
+from writer import writing_to_new_server
 
 
 def one_at_a_time():
-    with library("96M") as books:
-        books.fill(count=20_000)
+    with writing_to_new_server("96M") as writer:
+        writer.load(20_000)
         reader, refusals = Reader(), 0
-        books.shuffle()
-        while books.ids and refusals < 100:
-            if not books.delete(1):
+        writer.shuffle()
+        while writer.ids and refusals < 100:
+            if not writer.delete(1):
                 refusals += 1
                 reader.check()
 
         reader.ask("CLOSE")
-        assert books.delete(1)
+        assert writer.delete(1)
 
 
 def room_is_left(is_kept):
-    with library("128M") as books:
-        books.fill(count=23_000)
-        holder, end = (Client(), f"RELEASE {keep()}") if is_kept else (Reader(), "CLOSE")
-        books.shuffle()
-        assert books.delete(50)
-        while len(books.ids) > 18_000 and books.delete(50):
+    with writing_to_new_server("128M") as writer:
+        writer.load(23_000)
+        holder = Client() if is_kept else Reader()
+        end = f"RELEASE {keep_latest_view()}" if is_kept else "CLOSE"
+        writer.shuffle()
+        assert writer.delete(50)
+        while len(writer.ids) > 18_000 and writer.delete(50):
             pass
 
         holder.ask(end)
         deadline = time.monotonic() + 10
-        while not books.takes_small_put():
+        while not writer.takes_small_put():
             assert time.monotonic() < deadline, "writers are locked out"
             time.sleep(0.1)
 

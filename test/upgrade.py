@@ -5,11 +5,10 @@ Each archive in old/ is the data folder that the build of commit 1a98481 left af
 have its name here.
 """
 import pathlib
-import shutil
 import tarfile
 import time
 
-from client import Client, launched, server
+from client import Client, launched, new_server, remove_data, server
 
 INDEXING = "indexing the documents again"
 
@@ -43,7 +42,7 @@ DENSE = [{f"d{i}": {"body": "\u2fa6" * 349_000}} for i in range(6)]
 
 
 def unpack(name):
-    shutil.rmtree("data", ignore_errors=True)
+    remove_data()
     with tarfile.open(pathlib.Path(__file__).parent / "old" / f"{name}.tar.xz") as archive:
         archive.extractall()
 
@@ -57,8 +56,7 @@ def answers(commits, queries):
 
 
 def answers_of_new_server(commits, queries):
-    shutil.rmtree("data", ignore_errors=True)
-    with server() as process:
+    with new_server() as process:
         writer = Client()
         for commit in commits:
             writer.commit(commit)
