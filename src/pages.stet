@@ -1,7 +1,7 @@
 // Estimates how much memory the store takes to change rows.
 //
-// The store doesn't say, so these numbers were measured. test/any_commit.py fails if they become
-// much too small, and test/large_deletes.py if they become much too large.
+// The store doesn't say, so these numbers were measured. test/memory_random_commits.py fails if
+// they become much too small, and test/deleting_everything.py if they become much too large.
 
 // ## Adding and removing rows
 

@@ -1,8 +1,10 @@
 #!/usr/bin/env python3
 """Commits transactions that are at the limits on bytes, words added and words removed all at once.
 
-Whatever they're made of, they have to be saved, and to be there after a restart.
+Whatever they're made of, they have to be saved.
 """
+import hashlib
+
 from client import Client, new_server, server
 
 MAX_BYTES, MAX_WORDS = 16 << 20, 250_000
@@ -26,7 +28,8 @@ def transaction(word, count, id_size, first_word):
     return documents
 
 
-def check(word, count, id_size):
+def at_every_limit(word, count, id_size):
+    """The documents also have to be there after a restart."""
     with new_server():
         client = Client()
         for first_word in [0, MAX_WORDS]:
@@ -41,6 +44,25 @@ def check(word, count, id_size):
         assert client.ask(f"GET {last_id}") == documents[last_id]
 
 
+def replaced_sums():
+    """Its 15.5 MiB are within the limit, but the index repeats each sum three times more."""
+    client = Client()
+    old, new = (
+        [hashlib.sha256(f"{name}{i}".encode()).hexdigest() for i in range(250_000)]
+        for name in ["old", "new"]
+    )
+    for sums in [old, new]:
+        bodies = [" ".join(sums[i : i + 250]) for i in range(0, 250_000, 250)]
+        client.commit({f"d{i}": {"body": body} for i, body in enumerate(bodies)})
+
+    assert client.ask("OPEN") == {"version": 2, "documents": 1_000}
+    assert [hit["id"] for hit in client.hits(new[-1])] == ["d999"]
+    assert client.hits(old[-1]) == []
+
+
 for word in WORD_KINDS.values():
     for count, id_size in [(20, 2), (10_000, 690)]:
-        check(word, count, id_size)
+        at_every_limit(word, count, id_size)
+
+with new_server():
+    replaced_sums()

@@ -56,7 +56,7 @@ def fill_with_deletes():
     return fill_with_transactions([f"DELETE {i:01024}" for i in range(10_000)])
 
 
-def check(filler):
+def every_request(filler):
     client = Client()
     for id, fields in DOCUMENTS.items():
         client.commit({id: fields})
@@ -87,6 +87,40 @@ def check(filler):
         assert client.ask("GET small") == DOCUMENTS["small"]
 
 
+def reading_and_deleting():
+    reader, writer = Client(), Writer()
+    assert writer.put([{"body": "needle"}])
+    reader.ask("OPEN")
+    expected = reader.hits("needle")
+
+    count = writer.fill(lambda number: bulky("needle"), size=10)
+
+    # Reading and deleting still work, and deleting makes room.
+    assert reader.hits("needle") == expected
+    other = Client()
+    assert other.ask("OPEN")["documents"] == len(other.hits("needle")) == 1 + count
+    other.ask("CLOSE")
+    for _ in range(count // 10):
+        assert writer.delete(10)
+    assert other.commit({"last": bulky("needle")})["documents"] == 2
+
+
+def search_that_does_not_fit():
+    reader, writer = Client(), Writer()
+    assert writer.put([{"body": "needle"}])
+    writer.load(100_000, lambda number: {"body": "hay"}, size=10_000)
+    writer.fill(lambda number: bulky(""), size=10)
+
+    reader.ask("OPEN")
+    expected = reader.hits("needle")
+    assert reader.refusal("SEARCH hay") == "full"
+    assert reader.hits("needle") == expected
+
+
 for filler in [fill_with_documents, fill_with_puts, fill_with_deletes]:
     with new_server(STET_MEMORY="192M"):
-        check(filler)
+        every_request(filler)
+
+for scenario in [reading_and_deleting, search_that_does_not_fit]:
+    with new_server(STET_MEMORY="128M"):
+        scenario()

@@ -1,12 +1,9 @@
 #!/usr/bin/env python3
-"""Sends the largest requests that the limits allow, and then fills the server's memory."""
-import hashlib
+"""Sends the largest requests that the limits allow."""
 import itertools
 import string
 
 from client import Client, new_server, put
-from shapes import bulky
-from writer import Writer
 
 MAX_LINE = 1 << 20
 letters = itertools.product(string.ascii_lowercase, repeat=4)
@@ -29,22 +26,6 @@ def largest_transactions():
     assert client.ask("OPEN") == {"version": 3, "documents": 10_002}
     assert [hit["id"] for hit in client.hits('"' + " ".join(WORDS[:64]) + '"')] == ["a"]
     assert len(client.hits(" ".join(WORDS[100:10_000:156]))) == 64 * 25 + 1
-
-
-def replaced_sums():
-    """Its 15.5 MiB are within the limit, but the index repeats each sum three times more."""
-    client = Client()
-    old, new = (
-        [hashlib.sha256(f"{name}{i}".encode()).hexdigest() for i in range(250_000)]
-        for name in ["old", "new"]
-    )
-    for sums in [old, new]:
-        bodies = [" ".join(sums[i : i + 250]) for i in range(0, 250_000, 250)]
-        client.commit({f"d{i}": {"body": body} for i, body in enumerate(bodies)})
-
-    assert client.ask("OPEN") == {"version": 2, "documents": 1_000}
-    assert [hit["id"] for hit in client.hits(new[-1])] == ["d999"]
-    assert client.hits(old[-1]) == []
 
 
 def longest_lines():
@@ -87,44 +68,12 @@ def largest_page():
     assert len(plain) == 100 and with_html == plain
 
 
-def full_memory():
-    reader, writer = Client(), Writer()
-    assert writer.put([{"body": "needle"}])
-    reader.ask("OPEN")
-    expected = reader.hits("needle")
-
-    count = writer.fill(lambda number: bulky("needle"), size=10)
-
-    # Reading and deleting still work, and deleting makes room.
-    assert reader.hits("needle") == expected
-    other = Client()
-    assert other.ask("OPEN")["documents"] == len(other.hits("needle")) == 1 + count
-    other.ask("CLOSE")
-    for _ in range(count // 10):
-        assert writer.delete(10)
-    assert other.commit({"last": bulky("needle")})["documents"] == 2
-
-
-def search_that_does_not_fit():
-    reader, writer = Client(), Writer()
-    assert writer.put([{"body": "needle"}])
-    writer.load(100_000, lambda number: {"body": "hay"}, size=10_000)
-    writer.fill(lambda number: bulky(""), size=10)
-
-    reader.ask("OPEN")
-    expected = reader.hits("needle")
-    assert reader.refusal("SEARCH hay") == "full"
-    assert reader.hits("needle") == expected
-
-
 with new_server():
     largest_transactions()
     longest_lines()
 
-for scenario in [replaced_sums, largest_page]:
-    with new_server():
-        scenario()
+with new_server():
+    largest_page()
 
-for scenario in [longest_phrase, full_memory, search_that_does_not_fit]:
-    with new_server(STET_MEMORY="128M"):
-        scenario()
+with new_server(STET_MEMORY="128M"):
+    longest_phrase()

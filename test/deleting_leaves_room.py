@@ -1,26 +1,25 @@
 #!/usr/bin/env python3
-"""Deletes a few documents at a time while a view holds them, until that's refused."""
+"""Deletes from servers that have room to spare, which still have to take a PUT afterwards."""
 import time
 
 from client import Client, Reader, keep_latest_view
 from writer import writing_to_new_server
 
 
-def one_at_a_time():
-    with writing_to_new_server("96M") as writer:
-        writer.load(20_000)
-        reader, refusals = Reader(), 0
+def with_no_view():
+    with writing_to_new_server("256M") as writer:
+        writer.load(50_000)
         writer.shuffle()
-        while writer.ids and refusals < 100:
-            if not writer.delete(1):
-                refusals += 1
-                reader.check()
+        writer.delete(2_000)
+        assert writer.takes_small_put()
 
-        reader.ask("CLOSE")
-        assert writer.delete(1)
+        writer.shuffle()
+        for _ in range(20):
+            assert writer.delete(100)
+        assert writer.takes_small_put()
 
 
-def room_is_left(is_kept):
+def once_view_has_ended(is_kept):
     with writing_to_new_server("128M") as writer:
         writer.load(23_000)
         holder = Client() if is_kept else Reader()
@@ -37,6 +36,6 @@ def room_is_left(is_kept):
             time.sleep(0.1)
 
 
-one_at_a_time()
-room_is_left(is_kept=True)
-room_is_left(is_kept=False)
+with_no_view()
+once_view_has_ended(is_kept=True)
+once_view_has_ended(is_kept=False)
