@@ -451,14 +451,12 @@ fn bytes_in_rows(document: Document, length: Size, key_bytes: Size) -> Size {
   document.bytes() + document.id.size + 2 * key_bytes + 24 * document.fields.size + 16 * length
 }
 
-// Whether it's one DELETE, of a document that has at most twice the average number of postings.
-// There's always such a document, and the index couldn't be emptied by much smaller commits.
-pub fn Index.deletes_one_ordinary_document(self, edits: Batch) -> Bool {
-  [:delete(id)] = edits.edits else return false
-  number = @numbers.get(id) else return false
-  count =
-    @entries.read(number, entry => entry.key_count()) else panic("a number belongs to a document")
-  count <= 2 * @postings.size() / @document_count()
+pub fn Index.posting_count(self) -> Size { @postings.size() }
+
+// Returns none if no document has the id.
+pub fn Index.posting_count_of(self, id: Id) -> Size? {
+  number = try @numbers.get(id)
+  @entries.read(number, entry => entry.key_count()) else panic("a number belongs to a document")
 }
 
 fn Entry.key_count(self) -> Size {

@@ -144,19 +144,6 @@ test "a batch that removes too many words is too large, whatever it would cost" 
   expect index.cost_of(batch_of([delete("long"), delete("short")])) fails :too_large
 }
 
-type FewWords = Int where 0 <= it <= 20
-
-test "any index has a document that's ordinary" (lengths: List<FewWords>) {
-  ids = List.filled_by(lengths.size, i => Id.of("d{i}") else panic("it's a short id"))
-  var index = Index()
-  for i, id in ids {
-    apply(edit index, [put(id, [List.filled_by(lengths[i], word => "{word}").join(" ")])])
-  }
-
-  expect ids.is_empty()
-    or ids.any(id => index.deletes_one_ordinary_document(batch_of([delete(id)])))
-}
-
 fn bytes_to_delete(index: Index, ids: [Id]) -> Size {
   index.bytes_to_copy(batch_of(ids.map(id => delete(id))))
 }

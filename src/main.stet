@@ -9,7 +9,7 @@ import server/listener
 import server/saved_state
 import ./index { database }
 import ./open_views { OpenViews, ViewCounts }
-import ./room { Ledger, Owed }
+import ./room { Credit, WriterCredit }
 import ./talk
 import ./tokens { Tokens, TokenTable }
 import ./upgrade
@@ -47,7 +47,7 @@ fn main() {
   with saved_state.Store = database.open_in(data, store_options) {
     database.upkeep().run(() => {
       upgrade.finish()
-      with Tokens = TokenTable(), OpenViews = ViewCounts(), Owed = Ledger() {
+      with Tokens = TokenTable(), OpenViews = ViewCounts(), WriterCredit = Credit() {
         run_listener(options.listen)
       }
     })

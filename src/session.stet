@@ -2,7 +2,6 @@
 import cores
 import error
 import json { Json }
-import serving
 import tasks
 import server/rules
 import server/saved_state
@@ -19,11 +18,6 @@ import ./tokens { Kept, Seconds, Token, Tokens }
 import ./view { Format, Search, View }
 
 const max_work_time = 30s
-
-// PUTs are refused once 70% of the memory is in use. Deleting makes room, so it goes on further,
-// and a small transaction may always get as far as its COMMIT.
-const max_memory_percent_for_deletes = 75
-const small_transaction_edits = 100
 
 // A transaction is spoiled once a request has been refused during it. A client may send a whole
 // transaction without reading the replies, and its COMMIT mustn't save just the part that was good.
@@ -165,13 +159,12 @@ fn Session.begin(edit self) -> Text {
 
 // Splitting a document into words happens here, to keep the commit short.
 fn Session.put(edit self, document: Document) -> Text {
-  if not room.is_enough_for_put() { fail Refusal.full }
+  if not room.can_grow() { fail Refusal.full }
   @stage(:put(compute(() => document.analyze())))
 }
 
 fn Session.delete(edit self, id: Id) -> Text {
-  is_large = @transaction is :open(batch) and batch.edits.size >= small_transaction_edits
-  if is_large and serving.lasts_past(max_memory_percent_for_deletes, 0) { fail Refusal.full }
+  if @transaction is :open(batch) and not room.can_add_delete_to(batch) { fail Refusal.full }
   @stage(:delete(Frozen.of(id)))
 }
 
@@ -301,7 +294,7 @@ fn Session.keep(self, seconds: Seconds) -> Text {
   }
 
   view = @view else fail Refusal.no_view
-  if not room.is_enough_for_put() { fail Refusal.full }
+  if not room.can_grow() { fail Refusal.full }
 
   token = tokens.draw()
   Tokens.keep(token, Kept(view, @search), seconds, Clock.monotonic())

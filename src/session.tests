@@ -3,13 +3,13 @@
 import runtime
 import system { FakeDisk }
 import ./open_views { OpenViews, ViewCounts }
-import ./room { Ledger, Owed }
+import ./room { Credit, WriterCredit }
 import ./tokens { TokenTable }
 
 with Fs, Disk, FileInfo, FileControl = FakeDisk.new(),
   Tokens = TokenTable(),
   OpenViews = ViewCounts(),
-  Owed = Ledger(),
+  WriterCredit = Credit(),
   saved_state.Store = database.open_in("data", saved_state.Options {})
 
 // Returns the reply to the last line.
