@@ -6,7 +6,6 @@ import server/saved_state
 import server/store
 import ./batch { Batch, Edit }
 import ./document { Analysis, Document, Id }
-import ./pages { Cost, Pages }
 import ./places { Place }
 import ./query { Phrase }
 import ./refusal { Refusal }

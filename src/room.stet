@@ -9,9 +9,8 @@ import tasks
 import server/config
 import server/slots
 import ./batch { Batch }
-import ./index { database, Index }
+import ./index { Cost, database, Index }
 import ./open_views { OpenViews }
-import ./pages { Cost }
 import ./refusal { Refusal }
 import ./tokens { Tokens }
 

@@ -1,22 +1,99 @@
-// Estimates how much memory a commit needs.
+// Estimates how much memory a commit needs: for the rows that it adds and removes, and for the
+// store's pages that it copies. src/room.stet decides whether there's that much.
+//
+// The store doesn't say, so the numbers here were measured. test/memory_random_commits.py fails if
+// they become much too small, and test/deleting_everything.py if they become much too large.
 part of index
 
-// A document has a row for its id, one for its entry, and one for each different word. A batch that
-// removes too many words is refused here, so that it's never taken for one that lacks memory.
+// ## The size of a row
+//
+// The same row has two sizes. A commit works on it unpacked, where each number takes eight bytes.
+// The store packs it into a page, where a small number takes a byte or two.
+
+// What a field takes besides its name and its text, and what one place of a word takes.
+const unpacked_field_bytes = 24
+const unpacked_place_bytes = 16
+const packed_field_bytes = 2
+const packed_place_bytes = 3
+
+// This is for all of a document's rows together. They hold its id twice, in `numbers` and in its
+// entry, and its keys twice, in its entry and in `postings`.
+fn unpacked_bytes(document: Document, length: Size, key_bytes: Size) -> Size {
+  document.bytes()
+    + document.id.size
+    + 2 * key_bytes
+    + unpacked_field_bytes * document.fields.size
+    + unpacked_place_bytes * length
+}
+
+// These are for one row each, since a page has the rows of just one table.
+fn packed_number_bytes(id: Id, _number: Number) -> Size { id.size }
+
+fn packed_entry_bytes(_number: Number, entry: Entry) -> Size {
+  entry.document.bytes() + packed_field_bytes * entry.document.fields.size + entry.keys.size
+}
+
+fn packed_posting_bytes(key: (Text, Number), posting: Posting) -> Size {
+  key.0.size + packed_place_bytes * posting.places.size
+}
+
+// ## Adding and removing rows
+
+// A document has a row for its id and one for its entry, as well as one for each different word.
+const rows_besides_postings = 2
+
+// While a commit is saved, it holds each edit, and several copies of the edit's bytes.
+const added_row_bytes = 288
+const removed_row_bytes = 192
+const copies_of_edit = 4
+
+// In bytes, a commit needs `working` only while it's saved, and changes the index by the others.
+pub type Cost {
+  pub readonly working: Size = 0,
+  pub readonly added: Size = 0,
+  pub readonly removed: Size = 0,
+  rows: Size = 0,
+}
+
+pub fn Cost.new() -> Cost { Cost {} }
+
+pub fn Cost.add(edit self, rows: Size, bytes: Size) {
+  @rows += rows
+  @working += rows * added_row_bytes + copies_of_edit * bytes
+  @added += with_overhead(bytes)
+}
+
+// A removal is saved as just its key.
+pub fn Cost.remove(edit self, rows: Size, bytes: Size, key_bytes: Size) {
+  @rows += rows
+  @working += rows * removed_row_bytes + copies_of_edit * key_bytes
+  @removed += with_overhead(bytes)
+}
+
+fn with_overhead(bytes: Size) -> Size { bytes + bytes / 4 }
+
+// The most that it could need, if each row were on a different page of the largest size.
+pub fn Cost.at_most(self, index_bytes: Size) -> Size {
+  @working + min(@rows * (TableName.numbers.max_page_bytes + branch_bytes), index_bytes)
+}
+
+// A batch that removes too many words is refused here, so that it's never taken for one that lacks
+// memory.
 pub fn Index.cost_of(self, edits: Batch) -> Cost fails Refusal {
   var cost = Cost(), removed_words = 0
   for next in edits.edits {
     :put(analysis) = next else continue
     var key_bytes = 0
     for key, _ in analysis.places_by_key { key_bytes += key.size + 1 }
-    bytes = bytes_in_rows(analysis.document, analysis.length, key_bytes)
-    cost.add(2 + analysis.places_by_key.size, bytes)
+    bytes = unpacked_bytes(analysis.document, analysis.length, key_bytes)
+    cost.add(rows_besides_postings + analysis.places_by_key.size, bytes)
   }
 
   for number in @numbers_removed_by(edits) {
     _ = @entries.read(number, entry => {
-      bytes = bytes_in_rows(entry.document, entry.length, entry.keys.size)
-      cost.remove(2 + entry.key_count(), bytes, key_bytes: entry.document.id.size + entry.keys.size)
+      rows = rows_besides_postings + entry.key_count()
+      bytes = unpacked_bytes(entry.document, entry.length, entry.keys.size)
+      cost.remove(rows, bytes, key_bytes: entry.document.id.size + entry.keys.size)
       removed_words += min(entry.length, batch.max_words)
     })
 
@@ -28,11 +105,6 @@ pub fn Index.cost_of(self, edits: Batch) -> Cost fails Refusal {
 
 fn Index.numbers_removed_by(self, edits: Batch) -> Set<Number> {
   Set.of(edits.edits.filter_map(it => @numbers.get(it.id())))
-}
-
-// The id and the keys are each held twice, and a field and a place take more than their text.
-fn bytes_in_rows(document: Document, length: Size, key_bytes: Size) -> Size {
-  document.bytes() + document.id.size + 2 * key_bytes + 24 * document.fields.size + 16 * length
 }
 
 pub fn Index.posting_count(self) -> Size { @postings.size() }
@@ -47,54 +119,92 @@ fn Entry.key_count(self) -> Size {
   if @length > 0 { @keys.split('\n').count() } else { 0 }
 }
 
+// ## Copying pages
+
+// The store copies the page that each changed row is on, and the branch that leads to that page.
+const rows_per_page = 28
+const pages_per_branch = 24
+const branch_bytes = 1_024
+const row_overhead = 12
+
+// A larger row is kept outside its page. Sizes are only estimated, so one near this counts in full.
+const max_row_bytes = 1_024
+const pointer_bytes = 32
+
+// A page of large rows has fewer of them, though long keys don't shorten it.
+table TableName | max_page_bytes: Size {
+  numbers       | 32 << 10
+  entries       | 16 << 10
+  postings      | 20 << 10
+}
+
 // About how many bytes of this index's pages a batch would copy.
 pub fn Index.bytes_to_copy(self, edits: Batch) -> Size {
-  var copied = Pages()
+  var copied = CopiedPages {}
   for next in edits.edits {
-    change_row(edit copied, :numbers, @numbers, next.id(), (id, _) => id.size)
+    copied.change_row(:numbers, @numbers, next.id(), packed_number_bytes)
     :put(analysis) = next else continue
     for key, _ in analysis.places_by_key {
-      change_row(edit copied, :postings, @postings, (key, @next_number), posting_bytes)
+      copied.change_row(:postings, @postings, (key, @next_number), packed_posting_bytes)
     }
   }
 
   for number in @numbers_removed_by(edits) {
-    change_row(edit copied, :entries, @entries, number, entry_bytes)
+    copied.change_row(:entries, @entries, number, packed_entry_bytes)
     keys = @entries.read(number, entry => entry.keys) else panic("a number belongs to a document")
     for key in keys.split('\n') {
-      change_row(edit copied, :postings, @postings, (key, number), posting_bytes)
+      copied.change_row(:postings, @postings, (key, number), packed_posting_bytes)
     }
   }
 
   copied.bytes
 }
 
-fn entry_bytes(_number: Number, entry: Entry) -> Size {
-  entry.document.bytes() + 2 * entry.document.fields.size + entry.keys.size
+// `uncopied` has what's left of each page that has been changed, in case it's really several.
+type CopiedPages {
+  uncopied: Map<(TableName, Int), Size> = Map(),
+  branches: Set<(TableName, Int)> = Set(),
+  bytes: Size = 0,
 }
 
-fn posting_bytes(key: (Text, Number), posting: Posting) -> Size {
-  key.0.size + 3 * posting.places.size
-}
-
-// It reads the rows that share the page, since they may be far larger than the one that changes.
-fn change_row<K: store.SavedKey, V: Copy + Owned>(
-  edit copied: Pages,
-  table: pages.Table,
+fn CopiedPages.change_row<K: store.SavedKey, V: Copy + Owned>(
+  edit self,
+  table: TableName,
   rows: store.Table<K, V>,
   key: K,
   bytes_of: fn(K, V) -> Size,
 ) {
-  copied.change_row(table, rows.all().before(key).count(), (before, after) => {
-    var bytes = 0
-    for row in rows.all().before(key).reversed().limit(before) {
-      bytes += pages.bytes_in_page(row.read(value => bytes_of(row.key(), value)))
-    }
+  position: Size = rows.all().before(key).count()
+  (page, before) = (position / rows_per_page, position % rows_per_page)
+  edit left =
+    @uncopied.get_or_insert_by((table, page), () => page_bytes(rows, key, before, bytes_of))
+  copied = min(left, table.max_page_bytes)
+  left -= copied
+  @bytes += copied
+  if @branches.add((table, page / pages_per_branch)) { @bytes += branch_bytes }
+}
 
-    for row in rows.all().from(key).limit(after) {
-      bytes += pages.bytes_in_page(row.read(value => bytes_of(row.key(), value)))
-    }
+// Measures the page on which `before` rows come before the key. It reads them all, since they may
+// be far larger than the one that changes.
+fn page_bytes<K: store.SavedKey, V: Copy + Owned>(
+  rows: store.Table<K, V>,
+  key: K,
+  before: Size,
+  bytes_of: fn(K, V) -> Size,
+) -> Size {
+  var bytes = 0
+  for row in rows.all().before(key).reversed().limit(before) {
+    bytes += bytes_in_page(row.read(value => bytes_of(row.key(), value)))
+  }
 
-    bytes
-  })
+  for row in rows.all().from(key).limit(rows_per_page - before) {
+    bytes += bytes_in_page(row.read(value => bytes_of(row.key(), value)))
+  }
+
+  bytes
+}
+
+fn bytes_in_page(row_bytes: Size) -> Size {
+  is_outside = row_bytes > max_row_bytes + max_row_bytes / 2
+  row_overhead + if is_outside { pointer_bytes } else { min(row_bytes, max_row_bytes) }
 }
