@@ -4,7 +4,7 @@ part index/validity, index/lookups, index/edits, index/cost, index/reindexing
 
 import server/saved_state
 import server/store
-import ./batch { Batch, Edit }
+import ./batch { Batch, Edit, RemovedWords }
 import ./document { Analysis, Document, Id }
 import ./places { Place }
 import ./query { Phrase }

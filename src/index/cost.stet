@@ -77,10 +77,11 @@ pub fn Cost.at_most(self, index_bytes: Size) -> Size {
   @working + min(@rows * (TableName.numbers.max_page_bytes + branch_bytes), index_bytes)
 }
 
-// A batch that removes too many words is refused here, so that it's never taken for one that lacks
-// memory.
+// A batch that removes too many of the index's words is refused here, so that it isn't taken for
+// one that lacks memory. `apply` may still refuse it, since that also counts the documents that the
+// batch itself puts and then removes.
 pub fn Index.cost_of(self, edits: Batch) -> Cost fails Refusal {
-  var cost = Cost(), removed_words = 0
+  var cost = Cost(), removed_words = RemovedWords()
   for next in edits.edits {
     :put(analysis) = next else continue
     var key_bytes = 0
@@ -94,10 +95,8 @@ pub fn Index.cost_of(self, edits: Batch) -> Cost fails Refusal {
       rows = rows_besides_postings + entry.key_count()
       bytes = unpacked_bytes(entry.document, entry.length, entry.keys.size)
       cost.remove(rows, bytes, key_bytes: entry.document.id.size + entry.keys.size)
-      removed_words += min(entry.length, batch.max_words)
+      removed_words.add_document(entry.length)
     })
-
-    if removed_words > batch.max_words { fail Refusal.too_large }
   }
 
   cost

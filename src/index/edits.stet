@@ -22,7 +22,7 @@ pub fn Index.apply(edit self, edits: Batch) {
     }
   }
 
-  var removed_words = 0
+  var removed_words = RemovedWords()
   for done, next in edits.edits {
     invariant if (old self).is_consistent() {
       @is_as_valid_as(old self) and every id: Id {
@@ -30,10 +30,7 @@ pub fn Index.apply(edit self, edits: Batch) {
       }
     }
 
-    // Removing a word takes as long as adding one, and other commits wait meanwhile. New word
-    // rules can take one document over the limit, and it still has to be possible to remove that.
-    removed_words += min(@remove(next.id()), batch.max_words)
-    if removed_words > batch.max_words { fail Refusal.too_large }
+    removed_words.add_document(length: @remove(next.id()))
     if next is :put(analysis) {
       @next_number += 1
       @insert(@next_number - 1, analysis)
