@@ -19,6 +19,24 @@ pub type Number = Size
 // takes far less memory than a list.
 data Entry { document: Document, length: Size, keys: Text }
 
+// A key that had a line break would be read back as two, and its posting would never be removed.
+fn on_lines(keys: [Text]) -> Text {
+  require keys.all(key => not key.has('\n'))
+  claim if keys.size > 0 { result.parts('\n') == keys }
+
+  keys.join("\n")
+}
+
+// Reads them back, without making a list of what may be 250,000 keys.
+fn Entry.posting_keys(self) -> Parts {
+  claim every key: Text { result.list().has(key) == @lists(key) }
+
+  // A document with no words has no keys, though its empty text splits into one line.
+  var lines = @keys.split('\n')
+  while @length == 0 and lines.next() is not none {}
+  lines
+}
+
 // One word's places in one document. It repeats the document's length in words, so that ranking
 // needs no other table.
 data Posting { length: Size, places: List<Place> }

@@ -92,7 +92,7 @@ pub fn Index.cost_of(self, edits: Batch) -> Cost fails Refusal {
 
   for number in @numbers_removed_by(edits) {
     _ = @entries.read(number, entry => {
-      rows = rows_besides_postings + entry.key_count()
+      rows = rows_besides_postings + entry.posting_keys().count()
       bytes = unpacked_bytes(entry.document, entry.length, entry.keys.size)
       cost.remove(rows, bytes, key_bytes: entry.document.id.size + entry.keys.size)
       removed_words.add_document(entry.length)
@@ -111,11 +111,8 @@ pub fn Index.posting_count(self) -> Size { @postings.size() }
 // Returns none if no document has the id.
 pub fn Index.posting_count_of(self, id: Id) -> Size? {
   number = try @numbers.get(id)
-  @entries.read(number, entry => entry.key_count()) else panic("a number belongs to a document")
-}
-
-fn Entry.key_count(self) -> Size {
-  if @length > 0 { @keys.split('\n').count() } else { 0 }
+  @entries.read(number, entry => entry.posting_keys().count())
+    else panic("a number belongs to a document")
 }
 
 // ## Copying pages
@@ -150,10 +147,16 @@ pub fn Index.bytes_to_copy(self, edits: Batch) -> Size {
 
   for number in @numbers_removed_by(edits) {
     copied.change_row(:entries, @entries, number, packed_entry_bytes)
-    keys = @entries.read(number, entry => entry.keys) else panic("a number belongs to a document")
-    for key in keys.split('\n') {
-      copied.change_row(:postings, @postings, (key, number), packed_posting_bytes)
-    }
+    @entries.read(number, entry => {
+      for key in entry.posting_keys() {
+        copied.change_row(:postings, @postings, (key, number), packed_posting_bytes)
+      }
+
+      // This errs on the safe side. Without it, some commits that get `ERR full` would go ahead.
+      if entry.length == 0 {
+        copied.change_row(:postings, @postings, ("", number), packed_posting_bytes)
+      }
+    }) else panic("a number belongs to a document")
   }
 
   copied.bytes

@@ -75,14 +75,6 @@ fn Index.insert(edit self, number: Number, analysis: Analysis) {
   }
 }
 
-// A key that had a line break would be read back as two, and its posting would never be removed.
-fn on_lines(keys: [Text]) -> Text {
-  require keys.all(key => not key.has('\n'))
-  claim if keys.size > 0 { result.parts('\n') == keys }
-
-  keys.join("\n")
-}
-
 // Returns how many words the document had, which is 0 if there wasn't one.
 fn Index.remove(edit self, id: Id) -> Size {
   claim if (old self).is_consistent() { @is_as_valid_as(old self) }
@@ -93,7 +85,7 @@ fn Index.remove(edit self, id: Id) -> Size {
 
   number = @numbers.get(id) else return 0
   entry = @entries.get(number) else panic("a number belongs to a document")
-  keys = entry.keys.split('\n').list()
+  keys = entry.posting_keys().list()
   for done, key in keys {
     invariant every other: Text {
       every owner: Number {
