@@ -12,9 +12,10 @@ import ./open_views { Hold }
 import ./protocol { Request }
 import ./query
 import ./ranking { PageSize }
+import ./reading { Reading }
 import ./refusal { Refusal }
 import ./room { within_memory }
-import ./tokens { Kept, Seconds, Token, Tokens }
+import ./tokens { Seconds, Token, Tokens }
 import ./view { Format, Search, View }
 
 const max_work_time = 30s
@@ -25,14 +26,24 @@ type Transaction = not_begun | open(Batch) | spoiled
 
 pub unique type Session {
   transaction: Transaction = :not_begun,
-  view: View? = none,
-  search: Frozen<Search>? = none,
+  reading: Reading? = none,
   hold: Hold? = none,
 }
-  // A search never outlives the view that it was made in.
-  claim if @search is some(search) { @view is some(view) and search.is_of(view) }
+  // Whatever view is open is counted, so that commits can allow for it.
+  claim @hold?.version == @view().map(view => view.version())
+
+spec fn Session.view(self) -> View? { @reading?.view }
+
+spec fn Session.search(self) -> Frozen<Search>? { @reading?.search }
 
 pub fn Session.new() -> Session { Session {} }
+
+// This is the only way that the view changes.
+fn Session.switch_to(edit self, take next: Reading?) {
+  version = next.map(it => it.view.version())
+  @reading = next
+  if @hold?.version != version { @hold = version.map(it => Hold(it)) }
+}
 
 // Carries out one line, and returns the reply.
 pub fn Session.respond(edit self, line: [u8]) -> Text fails Refusal {
@@ -40,32 +51,16 @@ pub fn Session.respond(edit self, line: [u8]) -> Text fails Refusal {
   claim if fails { @transaction is not :open(_) }
 
   // **Stability.** A request that's refused leaves the view as it was, unless it's a RESUME.
-  claim if fails and not protocol.is_resume(line) { identical(@view, old @view) }
+  claim if fails and not protocol.is_resume(line) { identical(@view(), (old self).view()) }
 
   // **Tokens.** Whatever a RESUME is refused for, the requests behind it see nothing.
-  claim if fails and protocol.is_resume(line) { @view is none and @search is none }
+  claim if fails and protocol.is_resume(line) { @reading is none }
 
-  // Whatever view it leaves open is counted, so that commits can allow for it.
-  claim @hold?.version == @view.map(view => view.version())
-
-  reply = @run(within_memory(() => Frozen.of(protocol.parse(line)))) catch refusal {
+  @run(within_memory(() => Frozen.of(protocol.parse(line)))) catch refusal {
     if @transaction is :open(_) { @transaction = :spoiled }
-    if protocol.is_resume(line) {
-      @search = none
-      @view = none
-    }
-
-    @count_view()
+    if protocol.is_resume(line) { @switch_to(none) }
     fail refusal
   }
-
-  @count_view()
-  reply
-}
-
-fn Session.count_view(edit self) {
-  version = @view.map(view => view.version())
-  if @hold?.version != version { @hold = version.map(it => Hold(it)) }
 }
 
 // The edit that was added to an open transaction, if that's all that happened to it.
@@ -79,9 +74,12 @@ spec fn staged(before: Transaction, after: Transaction) -> Edit? {
 fn Session.run(edit self, request: Request) -> Text fails Refusal {
   // **Stability.** Only OPEN, RESUME and CLOSE change the view, and only they and SEARCH change the
   // search.
-  claim if fails or request is not (:open | :resume(_) | :close) { identical(@view, old @view) }
+  claim if fails or request is not (:open | :resume(_) | :close) {
+    identical(@view(), (old self).view())
+  }
+
   claim if request is not (:open | :resume(_) | :close | :search(_)) {
-    identical(@search, old @search)
+    identical(@search(), (old self).search())
   }
 
   // **Transactions.** An edit that's accepted joins the transaction, and a read leaves that alone.
@@ -234,41 +232,42 @@ data Searched is Json { total: Size }
 // this takes the same time however large the index is.
 fn Session.open(edit self) -> Text {
   snapshot = database.state()
-  @view = View(snapshot)
-  @search = none
+  @switch_to(Reading(View(snapshot)))
   ok(summary_of(snapshot))
 }
 
 fn Session.start_search(edit self, text: Str) -> Text {
   claim if succeeds {
-    @search is some(search)
+    @search() is some(search)
       and any query.parse(asked) returned parsed { asked == text and search.answers(parsed) }
   }
 
-  claim if fails { @search is none }
+  claim if fails { @search() is none }
+
+  edit current = @reading else fail Refusal.no_view
 
   // If this is refused, a PAGE that was sent right behind it mustn't show the last search's hits.
-  @search = none
+  current.set_search(none)
 
-  view = @view else fail Refusal.no_view
+  view = current.view
   parsed = query.parse(text)
   search = compute(() => view.search(parsed))
   total = search.total()
-  @search = search
+  current.set_search(search)
   ok(Searched { total })
 }
 
 fn Session.page(self, offset: Size, size: PageSize, format: Format) -> Text {
   claim if succeeds {
-    @search is some(search) and result == ok(search.page(offset, size, format))
+    @search() is some(search) and result == ok(search.page(offset, size, format))
   }
 
-  search = @search else fail Refusal.no_search
+  search = @reading?.search else fail Refusal.no_search
   compute(() => ok(search.page(offset, size, format))).value
 }
 
 fn Session.get(self, id: Id) -> Text {
-  view = @view else fail Refusal.no_view
+  view = @reading?.view else fail Refusal.no_view
   within_memory(() => {
     document = view.get(id) else fail Refusal.not_found
     ok(Map.of(document.fields, field => (field.name, field.text)))
@@ -276,8 +275,8 @@ fn Session.get(self, id: Id) -> Text {
 }
 
 fn Session.close(edit self) -> Text {
-  if @view.take() is none { fail Refusal.no_view }
-  @search = none
+  if @reading is none { fail Refusal.no_view }
+  @switch_to(none)
   "OK"
 }
 
@@ -290,31 +289,27 @@ fn Session.keep(self, seconds: Seconds) -> Text {
   // **Tokens.** What's kept is this connection's view and search, for as long as it asked.
   claim if succeeds { Tokens.keep returned _ }
   claim before Tokens.keep(_, kept, lifetime, _) {
-    identical(@view, kept.view) and identical(@search, kept.search) and lifetime == seconds
+    identical(@reading, kept) and lifetime == seconds
   }
 
-  view = @view else fail Refusal.no_view
+  kept = @reading else fail Refusal.no_view
   if not room.can_grow() { fail Refusal.full }
 
   token = tokens.draw()
-  Tokens.keep(token, Kept(view, @search), seconds, Clock.monotonic())
-  ok(Issued { token, version: view.version(), documents: view.document_count() })
+  Tokens.keep(token, kept, seconds, Clock.monotonic())
+  ok(Issued { token, version: kept.view.version(), documents: kept.view.document_count() })
 }
 
 fn Session.resume(edit self, token: Token) -> Text {
   // **Tokens.** The connection gets the view and the search that this token holds.
   claim if succeeds {
     any Tokens.resume(asked, _) returned found {
-      asked == token
-        and found is some(kept)
-        and identical(@view, kept.view)
-        and identical(@search, kept.search)
+      asked == token and found is some(kept) and identical(@reading, kept)
     }
   }
 
   kept = Tokens.resume(token, Clock.monotonic()) else fail Refusal.gone
-  @view = kept.view
-  @search = kept.search
+  @switch_to(kept)
   total = kept.search.map(search => search.total())
   ok(Resumed { version: kept.view.version(), documents: kept.view.document_count(), total })
 }

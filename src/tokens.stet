@@ -6,8 +6,8 @@ must only panic explicitly
 import codec
 import json { Json }
 import tasks
+import ./reading { Reading }
 import ./refusal { Refusal }
-import ./view { Search, View }
 
 const max_tokens = 10_000
 const max_listed = 100
@@ -16,18 +16,8 @@ const sweep_interval = 1s
 pub type Token = Text where it.size == 32
 pub type Seconds = Int where 1 <= it <= 86_400
 
-// Both parts are shared with the connection that kept them, so keeping copies nothing.
-pub type Kept { pub readonly view: View, pub readonly search: Frozen<Search>? }
-  claim if @search is some(search) { search.is_of(@view) }
-
-pub fn Kept.new(take view: View, take search: Frozen<Search>?) -> Kept {
-  proved require if search is some(it) { it.is_of(view) }
-
-  Kept { view, search }
-}
-
 // Entries are numbered in the order that they're kept.
-data Entry { kept: Kept, number: Int, lifetime: Duration, ends: MonotonicTime }
+data Entry { kept: Reading, number: Int, lifetime: Duration, ends: MonotonicTime }
 
 fn Entry.is_live(self, now: MonotonicTime) -> Bool { now < @ends }
 
@@ -63,8 +53,13 @@ pub fn draw() -> Token {
   Token.of(codec.hex(Random.bytes(16))) else panic("a byte is two digits")
 }
 
-fn TokenTable.keep(edit self, token: Token, take kept: Kept, seconds: Seconds, now: MonotonicTime)
-    fails Refusal {
+fn TokenTable.keep(
+  edit self,
+  token: Token,
+  take kept: Reading,
+  seconds: Seconds,
+  now: MonotonicTime,
+) fails Refusal {
   // **Tokens.** It holds what it was given, for as long as was asked.
   claim if succeeds {
     @entries.get(token) is some(entry)
@@ -90,7 +85,7 @@ fn TokenTable.keep(edit self, token: Token, take kept: Kept, seconds: Seconds, n
   @next_number += 1
 }
 
-fn TokenTable.resume(edit self, token: Token, now: MonotonicTime) -> Kept? {
+fn TokenTable.resume(edit self, token: Token, now: MonotonicTime) -> Reading? {
   // **Tokens.** A live token gives what it holds, and starts its time again. Any other gives
   // nothing, and stays ended.
   claim if (old @entries).get(token) is some(was) and now < was.ends {

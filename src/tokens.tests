@@ -1,10 +1,11 @@
 import ./helpers
+import ./view { View }
 
 // A view of an index that has had this many commits.
-fn kept_at(version: Int) -> Kept {
+fn kept_at(version: Int) -> Reading {
   var index = helpers.index_of([])
   for _ in 1..version { helpers.apply(edit index, []) }
-  Kept(View(Frozen.of(index)), none)
+  Reading(View(Frozen.of(index)))
 }
 
 fn token(number: Int) -> Token { number.zero_pad(32) }
