@@ -48,7 +48,6 @@
 **Memory**
 - A commit that's large, or that comes when memory is short, waits for the others to be saved.
 - Any request that needs more memory than is left gets `ERR full`, while small reads go on. If there's no room even to receive a line or to send its reply, the connection is closed.
-- Once 75% of the memory is in use, a transaction is held to 100 edits.
 
 **Tokens**
 - A token is matched exactly, so in capitals or with more words after it, it isn't live. A bare RELEASE gets `OK`.
