@@ -2,7 +2,7 @@
 // store's pages that it copies. src/room.stet decides whether there's that much.
 //
 // The store doesn't say, so the numbers here were measured. test/memory_random_commits.py fails if
-// they become much too small, and test/deleting_everything.py if they become much too large.
+// they become much too small, and test/emptying_in_hundreds.py if they become much too large.
 part of index
 
 // ## The size of a row
